@@ -1,0 +1,2 @@
+# notesearch
+Searches a folder of text notes by word and phrase. SPEC.md describes it.

@@ -1,0 +1,25 @@
+fn keys(text: Str) -> Text { split(text).map(word => word.key).join("|") }
+
+test keys {
+  ""                      => ""
+  " -- "                  => ""
+  "Buy MILK, 2 eggs."     => "buy|milk|2|eggs"
+  "don't don’t"           => "don|t|don|t"
+  "_stressed_ snake_case" => "stressed|snake|case"
+  "CAFÉ cafe\u{301} cafe" => "café|café|cafe"
+  "Straße STRASSE"        => "strasse|strasse"
+  "\u{feff}first"         => "first"
+  "a \u{301}b"            => "a|b"
+  "去東京tower"           => "去|東|京|tower"
+  "か\u{3099}き"          => "が|き"
+  "हिन्दी भाषा"            => "हिन्दी|भाषा"
+}
+
+test "each word knows its line" {
+  expect split("a b\r\n\nc\nd").map(word => word.line) == [0, 0, 2, 3]
+}
+
+test "a line break splits any text into the words of its two sides" (first: Text, second: Text) {
+  joined = split("{first}\n{second}").map(word => word.key)
+  expect joined == split(first).map(word => word.key) + split(second).map(word => word.key)
+}
