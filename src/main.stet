@@ -1,7 +1,10 @@
-// Prints the words of standard input, as the index will see them.
+// Prints the lines of standard input that match the arguments.
 import io
-import ./words
+import ./queries
 
-fn main() {
-  for word in words.split(io.read_stdin().utf8_lossy()) { Console.print(word.key) }
+fn main() -> u8 {
+  query = queries.parse(Env.args().map(term => "{term}")) else return 2
+  lines = query.matching_lines(io.read_stdin().utf8_lossy()) else return 1
+  for line in lines { Console.print("{line.number}: {line.text}") }
+  0
 }

@@ -2,4 +2,4 @@
 # Tests the built program, $PROGRAM. It runs in an empty folder.
 set -eu
 
-test "$(echo 'Oat-Milk!' | "$PROGRAM" | xargs)" = 'oat milk'
+test "$(printf 'tea\nOat-Milk!' | "$PROGRAM" 'oat milk')" = '2: Oat-Milk!'
