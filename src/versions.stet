@@ -1,0 +1,135 @@
+// Reads one whole version of a note, or says why it can't. Every word that's indexed or shown comes
+// through `read`.
+import bytes { Bytes }
+import file_details
+import io
+import sha256
+import system { FileTime, FsError }
+import unix
+import ./names { NotePath }
+
+// Identifies a file, whatever its name.
+pub data Identity { device: Int, inode: Int }
+
+// Differs once a file has been touched. `changed` is the time that no program can put back, so it
+// shows an edit that kept the size and the modification time.
+pub data Stamp { identity: Identity, size: Int, modified: FileTime, changed: FileTime }
+
+// Identifies a version's contents.
+pub data Fingerprint { size: Size, hash: [u8; 32] }
+
+pub Stamp is Bytes
+pub Fingerprint is Bytes
+
+// A file that isn't text counts as a note with nothing in it.
+pub data Version { stamp: Stamp, fingerprint: Fingerprint, text: Text }
+
+// - `changing`: it may be in the middle of a save, so try again shortly.
+// - `held_open`: a program has begun to rewrite it, and has neither gone on nor closed it.
+pub type Refusal = changing | held_open | gone | unreadable(FsError)
+
+pub Refusal is Shown {
+  fn text(self) -> LogLine {
+    match self {
+      :changing => "it keeps changing"
+      :held_open => "a program is rewriting it, and hasn't closed it"
+      :gone => "it was moved or removed during the search"
+      :unreadable(reason) => "{reason}"
+    }
+  }
+}
+
+const text_test_bytes = 8192  // A file with a zero byte this near its start isn't text.
+const writer_pause = 1s       // A writer that has been quiet this long isn't in a burst of writes.
+
+pub fn stamp_of(metadata: unix.Metadata) -> Stamp {
+  Stamp {
+    identity: Identity { device: metadata.device, inode: metadata.inode },
+    size: metadata.size,
+    modified: metadata.modified,
+    changed: metadata.changed,
+  }
+}
+
+pub fn fingerprint_of(contents: [u8]) -> Fingerprint {
+  Fingerprint { size: contents.size, hash: sha256.sha256(contents) }
+}
+
+fn Fingerprint.is_start_of(self, contents: [u8]) -> Bool {
+  @size <= contents.size and fingerprint_of(contents[..@size]) == self
+}
+
+// Two writes within one tick of the disk's clock leave the same stamp. A time in whole seconds
+// gives away a coarse clock, such as FAT's.
+fn clock_tick(time: FileTime) -> Duration {
+  if time.subsecond_nanos == 0 { 2s } else { 20ms }
+}
+
+// A time in the future, as after the clock was put back, isn't recent.
+fn is_recent(time: FileTime, now: Moment, span: Duration) -> Bool {
+  now - span < time.moment() < now + span
+}
+
+// Whether any program has the file open for writing. Linux only tells its owner, on a local disk.
+type Writer = absent | present | unknown
+
+// How the contents compare with the version that was indexed.
+type History = first_seen | same_or_grown | rewritten
+
+// How long ago the file last changed: within a `clock_tick`, within `writer_pause`, or before both.
+type Age = this_tick | recent | quiet
+
+// Decides whether contents that stayed the same throughout a read are one whole version.
+table refusal(history: History, writer: Writer, age: Age) -> Refusal? {
+  :same_or_grown | _                    | _          => none
+  _              | _                    | :this_tick => :changing
+  _              | :absent              | _          => none
+  _              | :present or :unknown | :recent    => :changing
+  :rewritten     | :present             | :quiet     => :held_open
+  _              | _                    | :quiet     => none
+}
+
+fn age_of(stamp: Stamp, now: Moment) -> Age {
+  if is_recent(stamp.changed, now, clock_tick(stamp.changed)) { return :this_tick }
+  if is_recent(stamp.changed, now, writer_pause) { :recent } else { :quiet }
+}
+
+fn history_of(contents: [u8], indexed: Fingerprint?) -> History {
+  earlier = indexed else return :first_seen
+  if earlier.is_start_of(contents) { :same_or_grown } else { :rewritten }
+}
+
+fn current_stamp(file: io.File) -> Stamp { stamp_of(file_details.metadata_of(file)) }
+
+fn read_file(top: io.Folder, path: NotePath, indexed: Fingerprint?) -> Version {
+  // The order matters. A write that began before the first stamp shows as a writer, and one that
+  // begins after it shows in the second stamp.
+  now = Clock.now()
+  file = top.open(path)
+  stamp = current_stamp(file)
+  writer: Writer = match top.is_open_for_writing(path) {
+    some(true) => :present
+    some(false) => :absent
+    none => :unknown
+  }
+
+  start = file.read_exact(0, min(stamp.size, text_test_bytes)) else fail Refusal.changing
+  if start.has(0) {
+    return Version { stamp, fingerprint: fingerprint_of([]), text: "" }
+  }
+
+  rest = file.read_exact(start.size, stamp.size - start.size) else fail Refusal.changing
+  if current_stamp(file) != stamp { fail Refusal.changing }
+
+  contents = start + rest
+  if refusal(history_of(contents, indexed), writer, age_of(stamp, now)) is some(why) { fail why }
+  Version { stamp, fingerprint: fingerprint_of(contents), text: contents.utf8_lossy() }
+}
+
+// `indexed` is the last version of this file that was indexed, if any.
+pub fn read(top: io.Folder, path: NotePath, indexed: Fingerprint?) -> Version {
+  read_file(top, path, indexed) catch io.Error(e) {
+    if e.reason is :missing | :not_folder | :is_folder | :link | :not_file { fail Refusal.gone }
+    fail Refusal.unreadable(e.reason)
+  }
+}

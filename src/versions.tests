@@ -1,0 +1,84 @@
+import sim
+import system { FakeDisk }
+import tasks
+
+with Fs, Disk, FileInfo, FileControl = FakeDisk.new()
+
+fn text_of(path: NotePath, indexed: Str? = none) -> Text {
+  read(io.Folder.open_to_read("."), path, indexed.map(text => fingerprint_of(text))).text
+}
+
+fn pause(time: Duration) { _ = tasks.sleep(time) }
+
+// The fake disk's clock starts on a whole second, which looks like a coarse clock.
+fn leave_whole_second() { pause(50ms) }
+
+test "a saved note is read once the disk's clock has moved on" {
+  sim.set_max_delay(0ms)
+  leave_whole_second()
+  io.save("a", "milk")
+  expect text_of("a") fails Refusal.changing
+  expect text_of("a", indexed: "milk") == "milk"
+  pause(30ms)
+  expect text_of("a") == "milk"
+}
+
+test "a note that's half overwritten is refused until it's closed" {
+  leave_whole_second()
+  io.save("a", "old old")
+  file = io.open_to_write("a")
+  file.write_at(0, "new")
+  pause(100ms)
+  expect text_of("a", indexed: "old old") fails Refusal.changing
+  expect text_of("a") fails Refusal.changing
+  pause(1h)
+  expect text_of("a", indexed: "old old") fails Refusal.held_open
+  file.write_at(4, "new")
+  file.close()
+  pause(30ms)
+  expect text_of("a", indexed: "old old") == "new new"
+}
+
+test "a note that stays open is read if it has only grown, or is new and quiet" {
+  io.save("a", "one")
+  file = io.open_to_write("a")
+  file.add(" two")
+  expect text_of("a", indexed: "one") == "one two"
+  pause(3s)
+  expect text_of("a") == "one two"
+}
+
+test "a file that isn't text has no words, and bad UTF-8 spoils only itself" {
+  io.save("picture", concat(["milk", [0]]))
+  io.save("latin", concat(["caf", [0xe9], " milk"]))
+  long = "milk ".repeat(4000)
+  io.save("long", long)
+  pause(3s)
+  expect text_of("picture") == ""
+  expect text_of("latin") == "caf\u{fffd} milk"
+  expect text_of("long") == long
+}
+
+test "only a regular file is a note, and one that can't be read says why" {
+  io.make_folders("folder")
+  io.save("secret", "milk")
+  file_details.make_symlink("secret", "link")
+  file_details.make_pipe("pipe", 0o600)
+  file_details.chmod("secret", 0)
+  expect text_of(each("missing", "folder", "link", "pipe", "secret/a")) fails Refusal.gone
+  expect text_of("secret") fails Refusal.unreadable(:denied)
+}
+
+test "a time far from now, on either side, is quiet" {
+  changed = FileTime.from_seconds(each(Int.min_value(), 0, 4_000_000_000, Int.max_value()))
+  stamp = Stamp { identity: Identity { device: 1, inode: 1 }, size: 0, modified: changed, changed }
+  expect age_of(stamp, Clock.now()) is :quiet
+}
+
+test "a disk whose clock counts whole seconds gets two of them" {
+  io.save("a", "milk")
+  pause(1.5s)
+  expect text_of("a") fails Refusal.changing
+  pause(1s)
+  expect text_of("a") == "milk"
+}
