@@ -1,0 +1,59 @@
+// Orders matching notes by BM25: a phrase counts for more if it's rare in the folder, if the note
+// repeats it, and if the note is short.
+import bytes { Bytes }
+import ./names { NotePath }
+import ./queries { Query, Tally }
+import ./versions { Fingerprint }
+
+const saturation = 1.2      // How slowly a phrase's repeats stop adding to the score.
+const length_weight = 0.75  // How much a long note is marked down.
+
+// A note that matched when it was tallied, and the version that did.
+pub data Candidate { path: NotePath, fingerprint: Fingerprint, tally: Tally }
+
+// What has been learned of a folder for one query. Notes may be added in any order, whether they
+// come from the index or from the disk.
+pub type Ranking {
+  candidates: List<Candidate> = [],
+  note_count: Size = 0,
+  word_count: Size = 0,
+  notes_with_phrase: List<Size>,
+}
+
+pub Ranking is Bytes
+
+pub fn Ranking.new(query: Query) -> Ranking {
+  Ranking { notes_with_phrase: List.filled(query.phrases.size, 0) }
+}
+
+pub fn Ranking.add(edit self, path: NotePath, fingerprint: Fingerprint, take tally: Tally) {
+  require tally.counts.size == @notes_with_phrase.size
+
+  // Pictures and other attachments mustn't make the average note look short.
+  if tally.word_count == 0 { return }
+
+  @note_count += 1
+  @word_count += tally.word_count
+  for phrase, count in tally.counts {
+    if count > 0 { @notes_with_phrase[phrase] += 1 }
+  }
+
+  if tally.is_match() { @candidates.push(Candidate { path, fingerprint, tally }) }
+}
+
+fn Ranking.score(self, tally: Tally) -> F64 {
+  relative_length = F64(tally.word_count) * F64(@note_count) / F64(@word_count)
+  damping = saturation * (1.0 - length_weight + length_weight * relative_length)
+  var score = 0.0
+  for phrase, count in tally.counts {
+    rarity = ((F64(@note_count) + 1.0) / (F64(@notes_with_phrase[phrase]) + 0.5)).ln()
+    score += rarity * F64(count) / (F64(count) + damping)
+  }
+
+  score
+}
+
+// Ties go by path.
+pub fn Ranking.best_first(self) -> List<Candidate> {
+  @candidates.sorted_by(candidate => (-@score(candidate.tally), candidate.path[..]))
+}
