@@ -126,10 +126,15 @@ fn read_file(top: io.Folder, path: NotePath, indexed: Fingerprint?) -> Version {
   Version { stamp, fingerprint: fingerprint_of(contents), text: contents.utf8_lossy() }
 }
 
+// Returns whether a failure only means that what was at the path is no longer there.
+pub fn is_gone(failure: io.Error) -> Bool {
+  failure.reason is :missing | :not_folder | :is_folder | :link | :not_file
+}
+
 // `indexed` is the last version of this file that was indexed, if any.
 pub fn read(top: io.Folder, path: NotePath, indexed: Fingerprint?) -> Version {
   read_file(top, path, indexed) catch io.Error(e) {
-    if e.reason is :missing | :not_folder | :is_folder | :link | :not_file { fail Refusal.gone }
+    if is_gone(e) { fail Refusal.gone }
     fail Refusal.unreadable(e.reason)
   }
 }

@@ -2,4 +2,6 @@
 # Tests the built program, $PROGRAM. It runs in an empty folder.
 set -eu
 
-test "$(printf 'tea\nOat-Milk!' | "$PROGRAM" 'oat milk')" = '2: Oat-Milk!'
+mkdir notes
+printf 'tea\nOat-Milk!' > notes/a
+test "$("$PROGRAM" search notes 'oat milk' | xargs)" = 'a 2: Oat-Milk!'

@@ -1,0 +1,67 @@
+// Finds the notes in a folder, without reading them. It follows no links.
+import bytes { Bytes }
+import file_details
+import io
+import ./names { NotePath }
+import ./versions { Stamp }
+
+// A note or a folder that a search couldn't look in.
+pub data Skipped { path: Text, reason: Text }
+
+pub Skipped is Bytes
+
+pub data Listing { notes: Map<NotePath, Stamp> = Map(), skipped: List<Skipped> = [] }
+
+// It's no failure for something to have gone since it was named.
+fn Listing.record_failure(edit self, path: Str, failure: io.Error) {
+  if versions.is_gone(failure) { return }
+  @skipped.push(Skipped { path, reason: "{failure.reason}" })
+}
+
+// Looks at `path`, which is `name` in `parent`. Returns whether it's a folder to enter.
+fn Listing.visit(edit self, parent: io.Folder, name: Str, path: Str) -> Bool {
+  note = NotePath.of(path) else return false
+  found = file_details.metadata_in(parent, name) catch e {
+    @record_failure(path, e)
+    return false
+  }
+
+  metadata = found else return false
+  if metadata.kind is :file { @notes[note] = versions.stamp_of(metadata) }
+  metadata.kind is :folder
+}
+
+// Returns the paths of the folders in it.
+fn Listing.visit_entries(edit self, folder: io.Folder, path: Str) -> List<Text> {
+  var folders = List<Text>()
+  for name in folder.list_names() {
+    below = names.join(path, name)
+    if @visit(folder, name, below) { folders.push(below) }
+  }
+
+  folders
+}
+
+// Adds whatever is at `path` or below it.
+pub fn Listing.add_tree(edit self, top: io.Folder, path: Str) {
+  if not path.is_empty() and not @visit(top, path, path) { return }
+
+  var folders: List<Text> = [path]
+  while folders.pop() is some(folder) {
+    {
+      folders += if folder.is_empty() {
+        @visit_entries(top, folder)
+      } else {
+        @visit_entries(top.subfolder(folder), folder)
+      }
+    } catch e {
+      @record_failure(folder, e)
+    }
+  }
+}
+
+pub fn list_all(top: io.Folder) -> Listing {
+  var listing = Listing {}
+  listing.add_tree(top, "")
+  listing
+}

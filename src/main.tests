@@ -1,0 +1,81 @@
+// These tests run the real main on a simulated machine.
+import file_details
+import sim
+import server/scenarios { CommandResult, run_command, write_file }
+
+with scenarios
+
+fn with_notes(scene: fn()) {
+  scenarios.run(main, autostart: false, settings: ["HOME=/home/ann"], () => {
+    write_file("notes/shopping.txt", "eggs\nOat milk\nmore milk\n")
+    write_file("notes/work/plan.md", "Ask whether the milk is oat or soy.\n")
+    write_file("notes/work/plan.md~", "oat milk\n")
+    write_file("notes/.shopping.txt.swp", "oat milk\n")
+    scene()
+  })
+}
+
+fn find(terms: Str) -> CommandResult { run_command("search notes {terms}") }
+
+// The paths that a search lists, in order. It mustn't have skipped anything.
+fn paths_with(terms: Str) -> Text {
+  result = find(terms)
+  expect result.stderr == ""
+  result.stdout.lines().filter(line => not line.starts_with(" ")).join(" ")
+}
+
+test "results are ranked paths with their matching lines" {
+  with_notes(() => {
+    shopping = "shopping.txt\n  2: Oat milk\n  3: more milk\n"
+    plan = "work/plan.md\n  1: Ask whether the milk is oat or soy.\n"
+    expect find("milk oat") == CommandResult { stdout: shopping + plan }
+    expect find("milk -n 1") == CommandResult { stdout: shopping }
+    expect find("'oat milk'") == CommandResult { stdout: "shopping.txt\n  2: Oat milk\n" }
+    expect find("eggs soy") == CommandResult { exit_code: 1 }
+  })
+}
+
+test "a mistake on the command line exits with 2" {
+  with_notes(() => {
+    expect find("milk '?!'")
+      == CommandResult { exit_code: 2, stderr: "notesearch: each term needs a letter or a digit\n" }
+    expect run_command("search nowhere milk")
+      == CommandResult { exit_code: 2, stderr: "notesearch: \"nowhere\": no such file or folder\n" }
+    expect find(each("", "milk -n 0")).exit_code == 2
+  })
+}
+
+test "a note can't control the terminal" {
+  with_notes(() => {
+    write_file("notes/a\nb", "\u{feff}tea\t\u{1b}[2J")
+    expect find("tea").stdout == "a\u{fffd}b\n  1: tea \u{fffd}[2J\n"
+  })
+}
+
+test "a note that can't be read is named, and the others are still searched" {
+  with_notes(() => {
+    file_details.chmod("notes/shopping.txt", 0)
+    result = find("milk")
+    expect result.exit_code == 2 and result.stdout.starts_with("work/plan.md\n")
+    expect result.stderr == "notesearch: skipped shopping.txt: access is denied\n"
+  })
+}
+
+// Pauses a search before one of its file operations, and makes a change meanwhile. The test runs
+// once for each operation.
+fn find_during(terms: Str, change: concurrent fn()) -> CommandResult {
+  last = 120
+  operation = each(1..=last)
+  (result, changed) = sim.pause_at_file_operation(operation, 1m, () => find(terms), _ => change())
+  if operation == last { expect changed is none }  // So no operation was left out.
+  result
+}
+
+test "a note that's rewritten during a search is seen as one version or the other" {
+  with_notes(() => {
+    filler = "\n" + "-".repeat(9000) + "\n"  // The two lines are read by different calls.
+    write_file("notes/a", "tea old{filler}tea old")
+    result = find_during("tea", () => write_file("notes/a", "tea new{filler}tea new"))
+    expect result.stdout is "a\n  1: tea old\n  3: tea old\n" | "a\n  1: tea new\n  3: tea new\n"
+  })
+}
