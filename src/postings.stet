@@ -12,6 +12,8 @@ pub type Postings { places: Map<Text, List<Place>> = Map(), pub readonly version
 
 pub Postings is Bytes
 
+pub fn Postings.new() -> Postings { Postings {} }
+
 // Adds a version's words, and returns its number. A version that it replaces keeps its places until
 // the next `keep_only`, so an edit costs only as much as the note is long.
 pub fn Postings.add(edit self, keys: [Text]) -> VersionId {

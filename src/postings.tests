@@ -13,7 +13,7 @@ fn plain_count(text: [Letter], phrase: [Letter]) -> Size {
 }
 
 test "a phrase doesn't run from one version into another" {
-  var postings = Postings {}
+  var postings = Postings.new()
   _ = postings.add(["oat", "tea"])
   _ = postings.add(["soy", "milk"])
   expect postings.counts(["oat", "milk"]) == [0, 0]
@@ -25,7 +25,7 @@ test "counts agree with a plain search, before and after versions are dropped" (
   texts: List<(List<Letter>, Bool)>,
   phrase: Letters,
 ) {
-  var postings = Postings {}, fresh = Postings {}, live = Set<VersionId>()
+  var postings = Postings.new(), fresh = Postings.new(), live = Set<VersionId>()
   var expected_numbers = List<VersionId?>()
   for (text, is_live) in texts {
     version = postings.add(keys_of(text))
