@@ -2,10 +2,10 @@
 import cli
 import io
 import printf
+import ./cache { Cache }
 import ./listings
 import ./queries
-import ./ranking { Ranking }
-import ./search { Results, Shortlist, Unindexed }
+import ./search { Results }
 
 // Searches a folder of text notes, as they are right now.
 type Command =
@@ -51,10 +51,12 @@ fn run_search(folder: Path, terms: [Text], limit: Limit?) -> u8 {
     else return io.report(trouble, "notesearch: each term needs a letter or a digit")
 
   top = io.Folder.open_to_read(folder)
+  store = Cache.of(folder)
   show(search.run(top, query, limit, () => {
+    var saved = store.load()
     listing = listings.list_all(top)
-    unindexed = listing.notes.map((path, _) => Unindexed { path, indexed: none })
-    Shortlist { ranking: Ranking.new(query), unindexed, skipped: listing.skipped }
+    saved.reconcile(Set.of([""]), listing.notes)
+    saved.shortlist(query, listing.skipped)
   }))
 }
 
