@@ -1,0 +1,107 @@
+// Learns from inotify which paths to look at again. An event only ever names a path: what happened
+// there is left to a listing, so events that are late, merged or out of date do no harm.
+import error
+import file_details
+import io
+import system
+import tasks
+import unix
+import ./names
+
+const marker_timeout = 10s
+
+pub type Changes {
+  watcher: unix.Watcher,
+  top: Path,
+  marker_folder: Path,
+  marker_id: Int,
+  folders: Map<Int, Text> = Map(),  // Each watch's folder, as of its last listing.
+  touched: Set<Text> = Set(),
+}
+
+fn add_watch(watcher: unix.Watcher, path: Path) -> Int {
+  match Watch.add(watcher, path) {
+    :ok(id) => id
+    :failed(reason) => fail io.error(path, reason)
+  }
+}
+
+// Nothing in `top` is watched until `watch` is called. `marker_folder` has to be private.
+pub fn Changes.open(top: Path, marker_folder: Path) -> Changes {
+  watcher = match Watch.open() {
+    :ok(opened) => opened
+    :failed(reason) => fail error.other("can't watch for changes: {reason}")
+  }
+
+  marker_id = add_watch(watcher, marker_folder)
+  Changes { watcher, top, marker_folder, marker_id }
+}
+
+// Watches one folder. Call it before listing the folder, so that no change falls in between.
+pub fn Changes.watch(edit self, folder: Str) {
+  path = if folder.is_empty() {
+    @top
+  } else {
+    @top.inside(folder) else fail io.error(@top, :invalid)
+  }
+
+  @folders[add_watch(@watcher, path)] = folder
+}
+
+// Stops watching the folders at or below `tops`, unless `list_again` watches them again.
+pub fn Changes.rewatch(edit self, tops: Set<Text>, list_again: fn(edit Changes)) {
+  released =
+    @folders.filter_map((id, folder) => if names.is_within(folder, tops) { id } else { none })
+  for id in released { _ = @folders.swap_remove(id) }
+  list_again(edit self)
+
+  // This fails if the folder was removed, which has ended its watch already.
+  for id in released {
+    if not @folders.has(id) { _ = Watch.remove(@watcher, id) }
+  }
+}
+
+// Waits for events. Canceling it loses none.
+pub fn Changes.wait(self) -> Watch.read { Watch.read(@watcher) }
+
+pub fn Changes.touch(edit self, path: Str) { _ = @touched.add(path) }
+
+pub fn Changes.record(edit self, outcome: Watch.read) {
+  match outcome {
+    :ok(events) => for event in events { @record_event(event) }
+    :timed_out | :canceled => {}
+    :failed(reason) => fail error.other("can't read changes: {reason}")
+    :malformed => fail error.other("can't read changes")
+  }
+}
+
+fn Changes.record_event(edit self, event: unix.Change) {
+  if event.kind is :events_lost { return @touch("") }
+
+  folder = copy (@folders.get(event.id) else return)
+  if event.name.is_empty() { return @touch(folder) }
+
+  path = names.join(folder, system.decode_file_name(event.name))
+  if names.is_searched(path) { @touch(path) }
+}
+
+// Records every change that was made before this call. The kernel queues an event before the call
+// that caused it returns, and keeps them in order. So this causes one of its own, outside the
+// notes, and reads until that arrives.
+pub fn Changes.catch_up(edit self) {
+  // A new watch has a new id, so an earlier marker can't be mistaken for this one.
+  _ = Watch.remove(@watcher, @marker_id)
+  @marker_id = add_watch(@watcher, @marker_folder)
+  file_details.chmod(@marker_folder, 0o700)
+  loop {
+    outcome = tasks.limit_waits(marker_timeout, () => @wait())
+    @record(outcome)
+    :ok(events) = outcome else fail error.other("the system didn't report changes in time")
+
+    // If the queue overflowed, the marker may be lost, but everything has been touched.
+    if events.any(event => event.id == @marker_id or event.kind is :events_lost) { return }
+  }
+}
+
+pub fn Changes.has_touched(self) -> Bool { not @touched.is_empty() }
+pub fn Changes.take_touched(edit self) -> Set<Text> { replace(edit @touched, Set()) }
