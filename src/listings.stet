@@ -10,7 +10,11 @@ pub data Skipped { path: Text, reason: Text }
 
 pub Skipped is Bytes
 
-pub data Listing { notes: Map<NotePath, Stamp> = Map(), skipped: List<Skipped> = [] }
+pub data Listing {
+  notes: Map<NotePath, Stamp> = Map(),
+  hard_linked: Set<Text> = Set(),  // The notes that have other names too.
+  skipped: List<Skipped> = [],
+}
 
 // It's no failure for something to have gone since it was named.
 fn Listing.record_failure(edit self, path: Str, failure: io.Error) {
@@ -27,7 +31,11 @@ fn Listing.visit(edit self, parent: io.Folder, name: Str, path: Str) -> Bool {
   }
 
   metadata = found else return false
-  if metadata.kind is :file { @notes[note] = versions.stamp_of(metadata) }
+  if metadata.kind is :file {
+    @notes[note] = versions.stamp_of(metadata)
+    if metadata.links > 1 { _ = @hard_linked.add(path) }
+  }
+
   metadata.kind is :folder
 }
 
@@ -42,12 +50,13 @@ fn Listing.visit_entries(edit self, folder: io.Folder, path: Str) -> List<Text> 
   folders
 }
 
-// Adds whatever is at `path` or below it.
-pub fn Listing.add_tree(edit self, top: io.Folder, path: Str) {
+// Adds whatever is at `path` or below it. It calls `before_listing` for each folder.
+pub fn Listing.add_tree(edit self, top: io.Folder, path: Str, before_listing: fn(Str)) {
   if not path.is_empty() and not @visit(top, path, path) { return }
 
   var folders: List<Text> = [path]
   while folders.pop() is some(folder) {
+    before_listing(folder)
     {
       folders += if folder.is_empty() {
         @visit_entries(top, folder)
@@ -62,6 +71,6 @@ pub fn Listing.add_tree(edit self, top: io.Folder, path: Str) {
 
 pub fn list_all(top: io.Folder) -> Listing {
   var listing = Listing {}
-  listing.add_tree(top, "")
+  listing.add_tree(top, "", _ => {})
   listing
 }

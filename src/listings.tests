@@ -10,7 +10,7 @@ with Fs, Disk, FileInfo, FileControl = disk_with_notes()
 
 fn listed(path: Str) -> Text {
   var listing = Listing {}
-  listing.add_tree(io.Folder.open_to_read("."), path)
+  listing.add_tree(io.Folder.open_to_read("."), path, _ => {})
   problems = listing.skipped.map(skipped => "({skipped.path}: {skipped.reason})")
   (listing.notes.map((note, _) => "{note}").sorted() + problems).join(" ")
 }

@@ -70,6 +70,11 @@ fn is_recent(time: FileTime, now: Moment, span: Duration) -> Bool {
   now - span < time.moment() < now + span
 }
 
+// Returns whether a write at `now` could leave the file with this same stamp.
+pub fn Stamp.could_repeat(self, now: Moment) -> Bool {
+  is_recent(@changed, now, clock_tick(@changed))
+}
+
 // Whether any program has the file open for writing. Linux only tells its owner, on a local disk.
 type Writer = absent | present | unknown
 
@@ -90,7 +95,7 @@ table refusal(history: History, writer: Writer, age: Age) -> Refusal? {
 }
 
 fn age_of(stamp: Stamp, now: Moment) -> Age {
-  if is_recent(stamp.changed, now, clock_tick(stamp.changed)) { return :this_tick }
+  if stamp.could_repeat(now) { return :this_tick }
   if is_recent(stamp.changed, now, writer_pause) { :recent } else { :quiet }
 }
 

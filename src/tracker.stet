@@ -1,0 +1,121 @@
+// Keeps an index in step with a folder. Finding out what has changed is quick, and is done before
+// every search. Indexing it can be left for later.
+import error
+import io
+import ./changes { Changes }
+import ./index { Index }
+import ./listings { Listing, Skipped }
+import ./names { NotePath }
+import ./queries { Query }
+import ./search { Shortlist }
+import ./versions { Refusal }
+
+const max_rescans = 3
+
+pub type Tracker {
+  top: Path,
+  real_path: Text,
+  top_stat: io.Stat?,
+  pub changes: Changes,
+  pub index: Index,
+  skipped: List<Skipped> = [],
+
+  // Paths whose changes inotify may not report, so every rescan looks at them: folders that
+  // couldn't be watched or listed, and notes that can be written through another name.
+  unreported: Set<Text> = Set(),
+  has_warned: Bool = false,
+}
+
+// Starts from an index that may be out of date in any way.
+pub fn Tracker.start(top: Path, marker_folder: Path, take saved: Index) -> Tracker {
+  var tracker = Tracker {
+    top,
+    real_path: io.real_path(top),
+    top_stat: none,
+    changes: Changes.open(top, marker_folder),
+    index: saved,
+  }
+
+  tracker.refresh()
+  tracker
+}
+
+// Nothing reports that the folder's path has come to lead somewhere else.
+fn Tracker.open_top(edit self) -> io.Folder {
+  if io.real_path(@top) != @real_path { fail error.other("{@real_path} has been moved") }
+
+  top = io.Folder.open_to_read(@top)
+  stat = top.stat() else fail io.error(@top, :missing)
+  if not (@top_stat is some(earlier) and earlier.is_same_file(stat)) { @changes.touch("") }
+  @top_stat = stat
+  top
+}
+
+// Lists and watches everything at or below `tops`.
+fn Tracker.rescan(edit self, top: io.Folder, tops: Set<Text>) {
+  var listing = Listing {}, unwatched = List<(Text, io.Error)>()
+  @changes.rewatch(
+    tops,
+    (edit watches) => for path in tops {
+      if names.is_below(path, tops) { continue }
+      listing.add_tree(top, path, folder => {
+        watches.watch(folder) catch e { unwatched.push((copy folder, e)) }
+      })
+    },
+  )
+
+  @index.reconcile(tops, listing.notes)
+
+  // A new hard link may be to any note, whose own folder isn't told of it.
+  has_new_link = not tops.has("") and not @unreported.has_all(listing.hard_linked)
+  @unreported = listing.hard_linked
+  for skipped in listing.skipped { _ = @unreported.add(skipped.path) }
+  for (folder, failure) in unwatched {
+    _ = @unreported.add(folder)
+    @warn_of_unwatched(failure)
+  }
+
+  @skipped = listing.skipped
+  if has_new_link { @rescan(top, Set.of([""])) }
+}
+
+fn Tracker.warn_of_unwatched(edit self, failure: io.Error) {
+  if @has_warned or failure.reason is not :full { return }
+  @has_warned = true
+  Log.line("notesearch: searches will be slower until fs.inotify.max_user_watches is raised")
+}
+
+// Makes every note that was changed before this call wait to be indexed.
+pub fn Tracker.refresh(edit self) {
+  top = @open_top()
+  @changes.catch_up()
+
+  // A note that's moved during a rescan can slip through it, so look again at what has changed
+  // meanwhile. The limit keeps a busy writer from holding up a search.
+  for _ in 0..max_rescans {
+    touched = @changes.take_touched()
+    for path in touched {
+      if NotePath.of(path) is some(note) { @index.distrust(note) }
+    }
+
+    tops = touched.union(@unreported)
+    if not tops.is_empty() { @rescan(top, tops) }
+    @changes.catch_up()
+    if not @changes.has_touched() { break }
+  }
+}
+
+pub fn Tracker.shortlist(edit self, query: Query) -> Shortlist {
+  @refresh()
+  @index.shortlist(query, @skipped)
+}
+
+// Indexes a waiting note. If it can't be read whole, this fails with why, and it goes on waiting.
+pub fn Tracker.index_note(edit self, top: io.Folder, path: NotePath) {
+  started = Clock.now()
+  version = versions.read(top, path, @index.last_fingerprint(path))
+
+  // After a restart, the stamp is all that shows whether the note has changed.
+  if version.stamp.could_repeat(started) { fail Refusal.changing }
+  @index.put(path, version)
+}

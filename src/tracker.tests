@@ -1,0 +1,235 @@
+import file_details
+import sim
+import system { Disks, FakeDisk, FakeLog }
+import tasks
+import unix { FakeWatch }
+import ./queries
+import ./search
+
+with Fs, Disk, Disks, FileInfo, FileControl = FakeDisk.new(),
+  Watch = FakeWatch.new(),
+  Log = FakeLog.new()
+
+fn start_tracker(take saved: Index = Index.new()) -> Tracker {
+  io.make_folders("notes")
+  io.make_folders("cache")
+  Tracker.start("notes", "cache", saved)
+}
+
+fn Tracker.settle(edit self) {
+  _ = tasks.sleep(3s)
+  @refresh()
+  for path in @index.waiting() { @index_note(io.Folder.open_to_read("notes"), path) }
+}
+
+fn Tracker.find(edit self, phrase: Text) -> search.Results {
+  query = queries.parse([phrase]) else panic("the phrase has a word")
+  search.run(io.Folder.open_to_read("notes"), query, none, () => @shortlist(query))
+}
+
+fn Tracker.paths_with(edit self, phrase: Text) -> Text {
+  results = @find(phrase)
+  expect results.skipped == []
+  results.hits.map(hit => "{hit.path}").sorted().join(" ")
+}
+
+// Overwrites a file in place, as `io.save` doesn't.
+fn write(path: Str, text: Str) {
+  file = io.Folder.open_to_edit("notes").open_to_write(path, durable: false)
+  file.resize(0)
+  file.add(text)
+}
+
+test "an edit is found before it's indexed, and after" {
+  var tracker = start_tracker()
+  write("a", "oat milk")
+  tracker.settle()
+  write("a", "soy milk")
+  expect tracker.paths_with("soy milk") == "a" and tracker.paths_with("oat") == ""
+  expect tracker.index.waiting() == ["a"]
+  tracker.settle()
+  expect tracker.paths_with("soy milk") == "a" and tracker.index.waiting() == []
+}
+
+test "a restart finds an edit that came within a clock tick of the last one" {
+  sim.set_max_delay(0ms)
+  var tracker = start_tracker()
+  write("a", "oat")
+  tracker.settle()
+  write("a", "oat milk")
+  tracker.refresh()
+  tracker.index_note(io.Folder.open_to_read("notes"), "a") catch _ {}
+  write("a", "soy milk")
+  tracker = start_tracker(tracker.index)
+  expect tracker.paths_with("soy") == "a"
+}
+
+test "an edit through a hard link is found under both names" {
+  var tracker = start_tracker()
+  write("a", "oat")
+  tracker.settle()
+  file_details.make_hard_link("notes/a", "notes/b")
+  tracker.settle()
+  write(each("a", "b"), "soy")
+  expect tracker.paths_with("soy") == "a b"
+}
+
+test "folders that there's no watch left for are still current" {
+  Fs.max_watches = each(1, 2)
+  var tracker = start_tracker()
+  io.make_folders("notes/work")
+  write("work/a", "oat")
+  tracker.settle()
+  write("work/a", "soy")
+  expect tracker.paths_with("soy") == "work/a" and Log.lines.size == 1
+}
+
+test "a folder is named while it can't be read, and searched once it can" {
+  var tracker = start_tracker()
+  io.make_folders("notes/work")
+  write("work/a", "oat")
+  tracker.settle()
+  file_details.chmod("notes/work", 0)
+  for _ in 0..2 {
+    expect tracker.find("oat").skipped == [Skipped { path: "work", reason: "access is denied" }]
+  }
+
+  file_details.chmod("notes/work", 0o700)
+  expect tracker.paths_with("oat") == "work/a"
+}
+
+test "a folder that's put in place of the whole one is followed" {
+  var tracker = start_tracker()
+  write("a", "oat")
+  tracker.settle()
+  io.rename("notes", "old")
+  expect tracker.refresh() fails _
+  io.make_folders("notes")
+  write("b", "oat")
+  expect tracker.paths_with("oat") == "b"
+}
+
+table Name | text: Str | is_note: Bool {
+  first    | "a"       | true
+  second   | "b"       | true
+  backup   | "a~"      | false
+  swap     | ".a.swp"  | false
+}
+
+table Shelf | text: Str | is_searched: Bool {
+  work      | "work"    | true
+  home      | "home"    | true
+  trash     | ".trash"  | false
+}
+
+table Contents | text: Str {
+  oat          | "oat milk"
+  soy          | "soy milk"
+  reversed     | "milk oat"
+  both         | "soy oat milk"
+}
+
+data Spot { shelf: Shelf, name: Name }
+
+type Step =
+  | overwrite(Spot, Contents)
+  | save(Spot, Contents)
+  | move(from: Size, Spot)
+  | remove(Size)
+  | move_shelf(Shelf, Shelf)
+  | index_one
+  | compact
+  | search
+  | restart
+
+type Steps = List<Step> where it.size <= 40
+
+fn Spot.path(self) -> Text { "{@shelf.text}/{@name.text}" }
+
+// Makes the change on the disk and in the model, which has each file's contents.
+fn apply(step: Step, edit model: Map<Spot, Contents>) {
+  top = io.Folder.open_to_edit("notes")
+  for shelf in Shelf.all { top.make_folders(shelf.text, durable: false) }
+  spots = model.keys()
+  match step {
+    :overwrite(spot, contents) => {
+      write(spot.path(), contents.text)
+      model[spot] = contents
+    }
+    :save(spot, contents) => {
+      top.save(spot.path(), contents.text, durable: false)
+      model[spot] = contents
+    }
+    :move(choice, to) if not spots.is_empty() => {
+      from = spots[choice % spots.size]
+      top.rename(from.path(), to.path(), durable: false)
+      model[to] = model.swap_remove(from) else panic("it's in the model")
+    }
+    :remove(choice) if not spots.is_empty() => {
+      spot = spots[choice % spots.size]
+      top.remove(spot.path(), durable: false)
+      _ = model.swap_remove(spot)
+    }
+    :move_shelf(from, to) if from != to => {
+      top.remove_tree(to.text, durable: false)
+      top.rename(from.text, to.text, durable: false)
+      model.retain((spot, _) => spot.shelf != to)
+      for spot in spots.filter(spot => spot.shelf == from) {
+        model[Spot { ..spot, shelf: to }] = model.swap_remove(spot) else panic("it's in the model")
+      }
+    }
+    else => {}
+  }
+}
+
+const phrases: List<Text> = ["milk", "oat milk", "soy"]
+
+fn Tracker.check_against(edit self, model: Map<Spot, Contents>) {
+  for phrase in phrases {
+    expected = model.filter((spot, contents) => {
+      spot.shelf.is_searched and spot.name.is_note and contents.text.contains(phrase)
+    })
+
+    expect @paths_with(phrase) == expected.map((spot, _) => spot.path()).sorted().join(" ")
+  }
+}
+
+test "searches agree with a model at any time, and with a new index in the end" (steps: Steps) {
+  set_time_limit(120s)
+  sim.set_max_delay(0ms)  // So that edits often fall within one tick of the disk's clock.
+  var tracker = start_tracker(), model = Map<Spot, Contents>(), saved = Index.new()
+  for step in steps {
+    apply(step, edit model)
+    match step {
+      :index_one => {
+        tracker.refresh()
+        path = tracker.index.waiting().first() else continue
+        _ = tasks.sleep(30ms)
+        tracker.index_note(io.Folder.open_to_read("notes"), path) catch why {
+          expect why is :changing
+        }
+      }
+      :compact => {
+        tracker.index.compact()
+        saved = tracker.index
+      }
+      :search => tracker.check_against(model)
+      :restart => tracker = start_tracker(saved)
+      else => {}
+    }
+  }
+
+  tracker.check_against(model)
+  tracker.settle()
+  tracker.check_against(model)
+
+  // The results are checked against the files, which could hide a wrong index. So compare that too.
+  var fresh = start_tracker()
+  fresh.settle()
+  for phrase in phrases {
+    query = queries.parse([phrase]) else panic("the phrase has a word")
+    expect tracker.shortlist(query).unindexed == []
+    expect tracker.shortlist(query).ranking.best_first()
+      == fresh.shortlist(query).ranking.best_first()
+  }
+}
