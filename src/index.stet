@@ -30,15 +30,22 @@ fn note_for(stamp: Stamp, earlier: Note?) -> Note {
 
 // Replaces the notes at or below `tops` with those that a listing found there. A file is recognized
 // by its identity, so one that was moved keeps its entries under its new path. This is the same
-// whether the watcher saw the move or was stopped at the time.
-pub fn Index.reconcile(edit self, tops: Set<Text>, found: Map<NotePath, Stamp>) {
-  var earlier = Map<Identity, Note>()
+// whether the watcher saw the move or was stopped at the time. Returns whether anything changed.
+pub fn Index.reconcile(edit self, tops: Set<Text>, found: Map<NotePath, Stamp>) -> Bool {
+  var earlier = Map<Identity, Note>(), earlier_count = 0
   for path, note in @notes {
-    if names.is_within(path, tops) { earlier[note.stamp.identity] = note }
+    if not names.is_within(path, tops) { continue }
+    earlier[note.stamp.identity] = note
+    earlier_count += 1
+  }
+
+  if earlier_count == found.size and found.all((path, stamp) => @notes.get(path)?.stamp == stamp) {
+    return false
   }
 
   @notes.retain((path, _) => not names.is_within(path, tops))
   for path, stamp in found { @notes[path] = note_for(stamp, earlier.get(stamp.identity)) }
+  true
 }
 
 // Has a note read again even if its stamp stays the same, as it may after a write through a

@@ -14,7 +14,7 @@ fn file(inode: Int, time: Int, text: Str) -> Version {
 }
 
 fn Index.see(edit self, tops: [Text], files: [(NotePath, Version)]) {
-  @reconcile(Set.of(tops), Map.of(files, ((path, version)) => (copy path, version.stamp)))
+  _ = @reconcile(Set.of(tops), Map.of(files, ((path, version)) => (copy path, version.stamp)))
 }
 
 // The notes that the index itself says have the phrase.

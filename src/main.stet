@@ -1,14 +1,19 @@
+// notesearch watch FOLDER
 // notesearch search FOLDER TERM...
 import cli
 import io
 import printf
+import sockets
 import ./cache { Cache }
 import ./listings
 import ./queries
 import ./search { Results }
+import ./watcher
 
 // Searches a folder of text notes, as they are right now.
 type Command =
+  // keep the folder's index up to date, until stopped
+  | watch(folder: cli.File)
   // list the notes that have every term, best first. A term of several words is a phrase
   | search(folder: cli.File, terms: Terms, SearchOptions)
 
@@ -55,13 +60,23 @@ fn run_search(folder: Path, terms: [Text], limit: Limit?) -> u8 {
   show(search.run(top, query, limit, () => {
     var saved = store.load()
     listing = listings.list_all(top)
-    saved.reconcile(Set.of([""]), listing.notes)
+    _ = saved.reconcile(Set.of([""]), listing.notes)
     saved.shortlist(query, listing.skipped)
   }))
 }
 
+fn run_watcher(folder: Path) {
+  // The grace period is for saving the index.
+  (_, received) = sockets.until_signal([:int, :term, :hup], 30s, () => watcher.run(folder))
+  if received is some(signal) { Signals.exit_with_signal(signal) }
+}
+
 fn run(command: Command) -> u8 {
   match command {
+    :watch(folder) => {
+      run_watcher(folder.path())
+      0
+    }
     :search(folder, terms, options) => run_search(folder.path(), terms, options.limit)
   }
 }

@@ -1,7 +1,8 @@
 // These tests run the real main on a simulated machine.
 import file_details
+import io
 import sim
-import server/scenarios { CommandResult, run_command, write_file }
+import server/scenarios { CommandResult, HostProcess, run_command, start_command, wait, write_file }
 
 with scenarios
 
@@ -77,5 +78,55 @@ test "a note that's rewritten during a search is seen as one version or the othe
     write_file("notes/a", "tea old{filler}tea old")
     result = find_during("tea", () => write_file("notes/a", "tea new{filler}tea new"))
     expect result.stdout is "a\n  1: tea old\n  3: tea old\n" | "a\n  1: tea new\n  3: tea new\n"
+  })
+}
+
+fn start_watcher() -> HostProcess {
+  process = start_command("watch notes")
+  wait(5s)
+  process
+}
+
+fn stop(process: HostProcess) {
+  process.signal(:term)
+  expect process.wait_for_exit(1m) == 143 and process.stderr() == ""
+}
+
+fn saved_index_has(word: Str) -> Bool {
+  io.walk("/home/ann", _ => true).any(entry => {
+    entry.name.ends_with("/index") and io.read(entry.path).contains(word)
+  })
+}
+
+test "the watcher saves its index at first, every few minutes, and when it's stopped" {
+  with_notes(() => {
+    process = start_watcher()
+    expect saved_index_has("eggs")
+
+    io.save("notes/shopping.txt", "bread")
+    wait(6m)
+    expect saved_index_has("bread") and not saved_index_has("eggs")
+
+    io.remove("notes/shopping.txt")
+    wait(1s)
+    stop(process)
+    expect not saved_index_has("bread")
+  })
+}
+
+test "a second watcher refuses to start" {
+  with_notes(() => {
+    _ = start_watcher()
+    expect run_command("watch ./notes/")
+      == CommandResult { exit_code: 2, stderr: "notesearch: another watcher has this folder\n" }
+  })
+}
+
+test "the watcher says so and ends if its folder goes" {
+  with_notes(() => {
+    process = start_watcher()
+    io.rename("notes", "moved")
+    expect process.wait_for_exit(1s) == 2
+    expect process.stderr() == "notesearch: \"notes\": no such file or folder\n"
   })
 }

@@ -18,6 +18,7 @@ pub type Tracker {
   top_stat: io.Stat?,
   pub changes: Changes,
   pub index: Index,
+  pub is_unsaved: Bool = false,
   skipped: List<Skipped> = [],
 
   // Paths whose changes inotify may not report, so every rescan looks at them: folders that
@@ -64,7 +65,7 @@ fn Tracker.rescan(edit self, top: io.Folder, tops: Set<Text>) {
     },
   )
 
-  @index.reconcile(tops, listing.notes)
+  if @index.reconcile(tops, listing.notes) { @is_unsaved = true }
 
   // A new hard link may be to any note, whose own folder isn't told of it.
   has_new_link = not tops.has("") and not @unreported.has_all(listing.hard_linked)
@@ -118,4 +119,5 @@ pub fn Tracker.index_note(edit self, top: io.Folder, path: NotePath) {
   // After a restart, the stamp is all that shows whether the note has changed.
   if version.stamp.could_repeat(started) { fail Refusal.changing }
   @index.put(path, version)
+  @is_unsaved = true
 }
