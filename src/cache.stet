@@ -33,6 +33,7 @@ pub fn Cache.of(notes: Path) -> Cache {
 
 fn Cache.index_file(self) -> Path { "{@folder}/index" }
 pub fn Cache.lock_file(self) -> Path { "{@folder}/lock" }
+pub fn Cache.socket(self) -> Path { "{@folder}/socket" }
 
 // The file ends in a checksum, since a changed byte could otherwise hide a note for good.
 fn encode(saved: Saved) -> List<u8> {

@@ -1,13 +1,15 @@
 // notesearch watch FOLDER
 // notesearch search FOLDER TERM...
+// notesearch status FOLDER
 import cli
 import io
 import printf
 import sockets
 import ./cache { Cache }
 import ./listings
-import ./queries
-import ./search { Results }
+import ./queries { Query }
+import ./requests
+import ./search { Results, Shortlist }
 import ./watcher
 
 // Searches a folder of text notes, as they are right now.
@@ -16,6 +18,8 @@ type Command =
   | watch(folder: cli.File)
   // list the notes that have every term, best first. A term of several words is a phrase
   | search(folder: cli.File, terms: Terms, SearchOptions)
+  // say whether a watcher is running, and how far behind its index is
+  | status(folder: cli.File)
 
 data SearchOptions {
   limit: Limit?,  // list only the best N notes
@@ -28,7 +32,7 @@ Command is cli.Cli
 SearchOptions is cli.Cli { limit as "-n --limit N" }
 
 // The exit codes are grep's.
-const no_match: u8 = 1
+const nothing_found: u8 = 1
 const trouble: u8 = 2
 
 // A note or its name may have characters that a terminal would act on.
@@ -48,7 +52,15 @@ fn show(results: Results) -> u8 {
   }
 
   if not results.skipped.is_empty() { return trouble }
-  if results.hits.is_empty() { no_match } else { 0 }
+  if results.hits.is_empty() { nothing_found } else { 0 }
+}
+
+// Catches up as a watcher does when it starts, but only in memory.
+fn shortlist_without_watcher(top: io.Folder, store: Cache, query: Query) -> Shortlist {
+  var saved = store.load()
+  listing = listings.list_all(top)
+  _ = saved.reconcile(Set.of([""]), listing.notes)
+  saved.shortlist(query, listing.skipped)
 }
 
 fn run_search(folder: Path, terms: [Text], limit: Limit?) -> u8 {
@@ -58,11 +70,20 @@ fn run_search(folder: Path, terms: [Text], limit: Limit?) -> u8 {
   top = io.Folder.open_to_read(folder)
   store = Cache.of(folder)
   show(search.run(top, query, limit, () => {
-    var saved = store.load()
-    listing = listings.list_all(top)
-    _ = saved.reconcile(Set.of([""]), listing.notes)
-    saved.shortlist(query, listing.skipped)
+    requests.shortlist(store, query) else shortlist_without_watcher(top, store, query)
   }))
+}
+
+fn run_status(folder: Path) -> u8 {
+  status = requests.status(Cache.of(folder)) else {
+    Console.print("no watcher answers for this folder")
+    return nothing_found
+  }
+
+  Console.print(
+    "watching {status.note_count.with_noun("file", "files")}, {status.waiting_count} waiting to be indexed"
+  )
+  0
 }
 
 fn run_watcher(folder: Path) {
@@ -78,6 +99,7 @@ fn run(command: Command) -> u8 {
       0
     }
     :search(folder, terms, options) => run_search(folder.path(), terms, options.limit)
+    :status(folder) => run_status(folder.path())
   }
 }
 

@@ -130,3 +130,24 @@ test "the watcher says so and ends if its folder goes" {
     expect process.stderr() == "notesearch: \"notes\": no such file or folder\n"
   })
 }
+
+fn status() -> Text { run_command("status notes").stdout }
+
+test "a search finds a note that's still waiting to be indexed" {
+  with_notes(() => {
+    expect run_command("status notes")
+      == CommandResult { exit_code: 1, stdout: "no watcher answers for this folder\n" }
+    _ = start_watcher()
+    expect status() == "watching 2 files, 0 waiting to be indexed\n"
+
+    wait(500ms)
+    io.save("notes/shopping.txt", "rye bread")
+    expect find("'rye bread'") == CommandResult { stdout: "shopping.txt\n  1: rye bread\n" }
+    expect status() == "watching 2 files, 1 waiting to be indexed\n"
+    expect paths_with("eggs") == ""
+
+    wait(5s)
+    expect status() == "watching 2 files, 0 waiting to be indexed\n"
+    expect paths_with("'rye bread'") == "shopping.txt"
+  })
+}

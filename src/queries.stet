@@ -1,4 +1,5 @@
 // What a query is, and how it matches one text.
+import bytes { Bytes }
 import ./words { Word }
 
 // Words that have to be next to each other, in this order. A single word is a phrase too.
@@ -12,6 +13,8 @@ pub data Tally { counts: List<Size>, word_count: Size }
 
 // A matching line. The first line's number is 1.
 pub data Line { number: Int, text: Text }
+
+pub Query is Bytes
 
 // Makes a phrase of each term. Returns none if there are no terms, or if one has no word in it.
 pub fn parse(terms: [Text]) -> Query? {
