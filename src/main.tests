@@ -2,6 +2,7 @@
 import file_details
 import io
 import sim
+import tasks
 import server/scenarios { CommandResult, HostProcess, run_command, start_command, wait, write_file }
 
 with scenarios
@@ -149,5 +150,84 @@ test "a search finds a note that's still waiting to be indexed" {
     wait(5s)
     expect status() == "watching 2 files, 0 waiting to be indexed\n"
     expect paths_with("'rye bread'") == "shopping.txt"
+  })
+}
+
+test "a restart catches up on edits, moves and removals that it missed" {
+  with_notes(() => {
+    write_file("notes/old.txt", "milk")
+    process = start_watcher()
+    process.signal(each(:term, :kill))
+    _ = process.wait_for_exit(1m)
+
+    // This edit keeps the size and the modification time.
+    before = file_details.metadata("notes/shopping.txt", true) else panic("it's there")
+    io.open_to_write("notes/shopping.txt").write_at(0, "figs")
+    file_details.set_times("notes/shopping.txt", before.modified, before.accessed)
+    io.rename("notes/work", "notes/home")
+    io.remove("notes/old.txt")
+
+    if each(false, true) { _ = start_watcher() }
+    expect paths_with("figs") == "shopping.txt" and paths_with("eggs") == ""
+    expect paths_with("milk") == "shopping.txt home/plan.md"
+  })
+}
+
+test "a note that's moved during a search is found under one name" {
+  with_notes(() => {
+    _ = start_watcher()
+    io.save("notes/work/new.txt", "green tea")
+    result =
+      find_during("tea", () => io.rename("notes/work", "notes/home") catch e { panic("{e}") })
+    expect result.stdout is "work/new.txt\n  1: green tea\n" | "home/new.txt\n  1: green tea\n"
+    expect result.exit_code == 0
+  })
+}
+
+test "a note that's left half overwritten is named, and not mixed" {
+  with_notes(() => {
+    write_file("notes/a", "green tea")
+    _ = start_watcher()
+    file = io.open_to_write("notes/a")
+    file.write_at(0, "black")
+    stderr = "notesearch: skipped a: a program is rewriting it, and hasn't closed it\n"
+    expect find("black tea") == CommandResult { exit_code: 2, stderr }
+
+    file.write_at(6, "ink")
+    file.close()
+    expect paths_with("'black ink'") == "a" and paths_with("tea") == ""
+  })
+}
+
+test "people who save and search at the same time each find their own sentence" {
+  with_notes(() => {
+    _ = start_watcher()
+    simulate(
+      only: [],
+      () => tasks.each_index(
+        3,
+        person => for round in 0..2 {
+          write_file("notes/{person}.txt", "person {person} round {round}")
+          expect paths_with("'person {person} round {round}'") == "{person}.txt"
+        },
+      ),
+    )
+  })
+}
+
+test "whatever fails while the watcher runs, later searches are right" {
+  with_notes(() => {
+    stop(start_watcher())
+    io.save("notes/shopping.txt", "rye bread")
+    io.sync_tree("notes")
+    simulate(() => {
+      process = start_watcher()
+      _ = find("bread")
+      process.signal(:term)
+      _ = process.wait_for_exit(1m)
+    })
+
+    if each(false, true) { _ = start_watcher() }
+    expect paths_with("bread") == "shopping.txt" and paths_with("milk") == "work/plan.md"
   })
 }
