@@ -1,7 +1,7 @@
 # Notes
 
 ## Open questions
-- **Is a note that a program still has open for writing saved?** Linux can't say whether a writer has paused halfway through overwriting it, and the spec forbids mixing versions. So such a note is searched if it has only grown since it was indexed, or if it was never indexed and has been quiet for a second. Otherwise it's left out until it's closed, and the search says so.
+- **Is a note that a program still has open for writing saved?** Linux can't say whether a writer has paused halfway through overwriting it, and the spec forbids mixing versions. So such a note is searched only if it has just grown since it was indexed, or since the watcher saw it created. Otherwise it's left out until it's closed, and the search says so. That includes a log that was already open when it was first seen.
 - **Which files are notes?** The spec names no extensions, so every regular text file is one, apart from hidden, swap and backup files. README.md lists those names. A real note called `plan.bak` is never found.
 
 ## Rules that must always hold

@@ -1,5 +1,5 @@
-// Learns from inotify which paths to look at again. An event only ever names a path: what happened
-// there is left to a listing, so events that are late, merged or out of date do no harm.
+// Learns from inotify which paths to look at again. What's at a path now is left to a
+// listing, so events that are late, merged or out of date do no harm.
 import error
 import file_details
 import io
@@ -17,6 +17,7 @@ pub type Changes {
   marker_id: Int,
   folders: Map<Int, Text> = Map(),  // Each watch's folder, as of its last listing.
   touched: Set<Text> = Set(),
+  new_files: Set<Text> = Set(),  // Those that were created, and haven't been closed yet.
 }
 
 fn add_watch(watcher: unix.Watcher, path: Path) -> Int {
@@ -76,13 +77,23 @@ pub fn Changes.record(edit self, outcome: Watch.read) {
 }
 
 fn Changes.record_event(edit self, event: unix.Change) {
-  if event.kind is :events_lost { return @touch("") }
+  if event.kind is :events_lost {
+    @new_files.clear()
+    return @touch("")
+  }
 
   folder = copy (@folders.get(event.id) else return)
   if event.name.is_empty() { return @touch(folder) }
 
   path = names.join(folder, system.decode_file_name(event.name))
-  if names.is_searched(path) { @touch(path) }
+  if not names.is_searched(path) { return }
+
+  @touch(path)
+  match event.kind {
+    :created if not event.is_folder => _ = @new_files.add(path)
+    :written | :metadata_changed => {}
+    else => _ = @new_files.swap_remove(path)
+  }
 }
 
 // Records every change that was made before this call. The kernel queues an event before the call
@@ -105,3 +116,4 @@ pub fn Changes.catch_up(edit self) {
 
 pub fn Changes.has_touched(self) -> Bool { not @touched.is_empty() }
 pub fn Changes.take_touched(edit self) -> Set<Text> { replace(edit @touched, Set()) }
+pub fn Changes.take_new_files(edit self) -> Set<Text> { replace(edit @new_files, Set()) }

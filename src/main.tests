@@ -190,7 +190,7 @@ test "a note that's left half overwritten is named, and not mixed" {
     _ = start_watcher()
     file = io.open_to_write("notes/a")
     file.write_at(0, "black")
-    stderr = "notesearch: skipped a: a program is rewriting it, and hasn't closed it\n"
+    stderr = "notesearch: skipped a: a program is writing it, and hasn't closed it\n"
     expect find("black tea") == CommandResult { exit_code: 2, stderr }
 
     file.write_at(6, "ink")

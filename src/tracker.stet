@@ -101,6 +101,11 @@ pub fn Tracker.refresh(edit self) {
 
     tops = touched.union(@unreported)
     if not tops.is_empty() { @rescan(top, tops) }
+    for path in @changes.take_new_files() {
+      // A hard link is created too, but it isn't a new file.
+      if NotePath.of(path) is some(note) and not @unreported.has(path) { @index.start_empty(note) }
+    }
+
     @changes.catch_up()
     if not @changes.has_touched() { break }
   }

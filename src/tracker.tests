@@ -51,6 +51,21 @@ test "an edit is found before it's indexed, and after" {
   expect tracker.paths_with("soy milk") == "a" and tracker.index.waiting() == []
 }
 
+test "a new note is found while its first writer has it open, but not while its second has" {
+  var tracker = start_tracker()
+  file = io.open_to_write("notes/a")
+  file.add("oat milk")
+  expect tracker.paths_with("milk") == "a"
+
+  write("b", "green tea")
+  second = io.open_to_write("notes/b")
+  second.write_at(0, "black")
+  results = tracker.find("black tea")
+  expect results.hits == [] and results.skipped.map(skipped => copy skipped.path) == ["b"]
+  second.close()
+  file.close()
+}
+
 test "a restart finds an edit that came within a clock tick of the last one" {
   sim.set_max_delay(0ms)
   var tracker = start_tracker()

@@ -25,14 +25,14 @@ pub Fingerprint is Bytes
 pub data Version { stamp: Stamp, fingerprint: Fingerprint, text: Text }
 
 // - `changing`: it may be in the middle of a save, so try again shortly.
-// - `held_open`: a program has begun to rewrite it, and has neither gone on nor closed it.
+// - `held_open`: a program has it open, and may have paused halfway through overwriting it.
 pub type Refusal = changing | held_open | gone | unreadable(FsError)
 
 pub Refusal is Shown {
   fn text(self) -> LogLine {
     match self {
       :changing => "it keeps changing"
-      :held_open => "a program is rewriting it, and hasn't closed it"
+      :held_open => "a program is writing it, and hasn't closed it"
       :gone => "it was moved or removed during the search"
       :unreadable(reason) => "{reason}"
     }
@@ -78,30 +78,22 @@ pub fn Stamp.could_repeat(self, now: Moment) -> Bool {
 // Whether any program has the file open for writing. Linux only tells its owner, on a local disk.
 type Writer = absent | present | unknown
 
-// How the contents compare with the version that was indexed.
-type History = first_seen | same_or_grown | rewritten
-
 // How long ago the file last changed: within a `clock_tick`, within `writer_pause`, or before both.
 type Age = this_tick | recent | quiet
 
 // Decides whether contents that stayed the same throughout a read are one whole version.
-table refusal(history: History, writer: Writer, age: Age) -> Refusal? {
-  :same_or_grown | _                    | _          => none
-  _              | _                    | :this_tick => :changing
-  _              | :absent              | _          => none
-  _              | :present or :unknown | :recent    => :changing
-  :rewritten     | :present             | :quiet     => :held_open
-  _              | _                    | :quiet     => none
+table refusal(has_only_grown: Bool, writer: Writer, age: Age) -> Refusal? {
+  true  | _                    | _          => none
+  false | _                    | :this_tick => :changing
+  false | :absent              | _          => none
+  false | :present or :unknown | :recent    => :changing
+  false | :present             | :quiet     => :held_open
+  false | :unknown             | :quiet     => none
 }
 
 fn age_of(stamp: Stamp, now: Moment) -> Age {
   if stamp.could_repeat(now) { return :this_tick }
   if is_recent(stamp.changed, now, writer_pause) { :recent } else { :quiet }
-}
-
-fn history_of(contents: [u8], indexed: Fingerprint?) -> History {
-  earlier = indexed else return :first_seen
-  if earlier.is_start_of(contents) { :same_or_grown } else { :rewritten }
 }
 
 fn current_stamp(file: io.File) -> Stamp { stamp_of(file_details.metadata_of(file)) }
@@ -127,7 +119,8 @@ fn read_file(top: io.Folder, path: NotePath, indexed: Fingerprint?) -> Version {
   if current_stamp(file) != stamp { fail Refusal.changing }
 
   contents = start + rest
-  if refusal(history_of(contents, indexed), writer, age_of(stamp, now)) is some(why) { fail why }
+  has_only_grown = indexed is some(earlier) and earlier.is_start_of(contents)
+  if refusal(has_only_grown, writer, age_of(stamp, now)) is some(why) { fail why }
   Version { stamp, fingerprint: fingerprint_of(contents), text: contents.utf8_lossy() }
 }
 

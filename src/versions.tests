@@ -33,19 +33,21 @@ test "a note that's half overwritten is refused until it's closed" {
   expect text_of("a") fails Refusal.changing
   pause(1h)
   expect text_of("a", indexed: "old old") fails Refusal.held_open
+  expect text_of("a") fails Refusal.held_open
   file.write_at(4, "new")
   file.close()
   pause(30ms)
   expect text_of("a", indexed: "old old") == "new new"
 }
 
-test "a note that stays open is read if it has only grown, or is new and quiet" {
+test "a note that stays open is read if it has only grown" {
   io.save("a", "one")
   file = io.open_to_write("a")
   file.add(" two")
   expect text_of("a", indexed: "one") == "one two"
   pause(3s)
-  expect text_of("a") == "one two"
+  expect text_of("a", indexed: "one") == "one two"
+  expect text_of("a", indexed: "") == "one two"
 }
 
 test "a file that isn't text has no words, and bad UTF-8 spoils only itself" {
