@@ -1,0 +1,124 @@
+#!/usr/bin/env python3
+"""Runs the built program, $PROGRAM, on 20,000 notes, while they're edited and moved."""
+import itertools
+import os
+import random
+import subprocess
+import tempfile
+import threading
+import time
+from pathlib import Path
+
+PROGRAM = os.environ["PROGRAM"]
+NOTES = Path("notes")
+rng = random.Random(1)
+VOCABULARY = [f"w{n}" for n in range(50_000)]
+WEIGHTS = list(itertools.accumulate(1 / n for n in range(1, len(VOCABULARY) + 1)))
+
+
+def prose():
+    lines = range(rng.randint(5, 45))
+    return "".join(" ".join(rng.choices(VOCABULARY, cum_weights=WEIGHTS, k=12)) + "\n" for _ in lines)
+
+
+def run(*arguments, cache=None):
+    environment = {**os.environ, "XDG_CACHE_HOME": cache} if cache else None
+    return subprocess.run([PROGRAM, *arguments], capture_output=True, text=True, env=environment)
+
+
+def search(*terms, cache=None):
+    result = run("search", NOTES, *terms, cache=cache)
+    assert result.stderr == "" and result.returncode == (0 if result.stdout else 1), result
+    return result.stdout
+
+
+def paths_in(output):
+    return sorted(line for line in output.splitlines() if not line.startswith(" "))
+
+
+def settle():
+    deadline = time.monotonic() + 60
+    while ", 0 waiting" not in run("status", NOTES).stdout:
+        assert time.monotonic() < deadline, "the index never settled"
+        time.sleep(0.05)
+
+
+def check_edits_and_moves(notes):
+    """Each change is found at once, and the results end up as they are with no index at all."""
+    for step in range(300):
+        at = rng.randrange(len(notes))
+        notes[at].write_text(f"{prose()}edit number {step}\n")
+        if step % 3 == 0:
+            notes[at] = notes[at].rename(rng.choice(notes).with_name(f"moved{step}.md"))
+        if step % 30 == 0:
+            old, new = notes[at].parent, NOTES / f"shelf{step}"
+            old.rename(new)
+            notes = [new / note.name if note.parent == old else note for note in notes]
+        assert paths_in(search(f"edit number {step}")) == [str(notes[at].relative_to(NOTES))]
+
+    settle()
+    texts = {str(note.relative_to(NOTES)): f" {' '.join(note.read_text().split())} " for note in notes}
+    for terms in (["w0"], ["w1 w0"], ["w2 w0 w1", "w30"], ["edit number"]):
+        output = search(*terms)
+        expected = [path for path, text in texts.items() if all(f" {term} " in text for term in terms)]
+        assert expected and paths_in(output) == sorted(expected), terms
+        with tempfile.TemporaryDirectory() as empty:
+            assert output == search(*terms, cache=empty), terms
+
+
+def check_no_mixing():
+    """A note is overwritten in place, a line at a time, while it's searched."""
+    note = NOTES / "contested.md"
+    note.write_text("contested aaaa\n" * 200)
+    done = threading.Event()
+
+    def overwrite():
+        for word in itertools.cycle([b"bbbb", b"cccc", b"aaaa"]):
+            with open(note, "r+b", buffering=0) as file:
+                for line in range(200):
+                    file.write(b"contested " + word + b"\n")
+                    if line == 100:
+                        time.sleep(0.03)
+            if done.wait(0.05):
+                return
+
+    writer = threading.Thread(target=overwrite)
+    writer.start()
+    try:
+        versions = set()
+        for _ in range(100):
+            lines = search("contested").splitlines()[1:]
+            words = {line.split()[-1] for line in lines}
+            assert len(lines) == 200 and len(words) == 1, words
+            versions |= words
+            time.sleep(0.01)
+        assert len(versions) > 1
+    finally:
+        done.set()
+        writer.join()
+
+
+def main():
+    notes = [NOTES / f"folder{n % 200}" / f"note{n}.md" for n in range(20_000)]
+    for n, note in enumerate(notes):
+        note.parent.mkdir(parents=True, exist_ok=True)
+        note.write_text(f"{prose()}only{n}\n")
+
+    watcher = subprocess.Popen([PROGRAM, "watch", NOTES])
+    try:
+        # Searches are complete while the first index is still being built.
+        for n in (0, 9_999, 19_999):
+            assert paths_in(search(f"only{n}")) == [str(notes[n].relative_to(NOTES))]
+        settle()
+        check_edits_and_moves(notes)
+        check_no_mixing()
+        assert watcher.poll() is None
+    finally:
+        watcher.terminate()
+        watcher.wait()
+
+
+# A socket's path has to be short, so the cache isn't in this folder.
+with tempfile.TemporaryDirectory() as folder:
+    os.environ["XDG_CACHE_HOME"] = folder
+    main()
