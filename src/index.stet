@@ -24,6 +24,12 @@ pub fn Index.new() -> Index { Index {} }
 
 // What's known of a file that has this stamp now.
 fn note_for(stamp: Stamp, earlier: Note?) -> Note {
+  // The index only answers for a file that has the stamp it had before.
+  claim result.stamp == stamp
+  claim result.is_current
+    == (earlier is some(before) and before.is_current and before.stamp == stamp)
+  claim result.indexed == earlier?.indexed
+
   note = earlier else return Note { stamp }
   Note { stamp, indexed: note.indexed, is_current: note.is_current and note.stamp == stamp }
 }
@@ -32,6 +38,12 @@ fn note_for(stamp: Stamp, earlier: Note?) -> Note {
 // by its identity, so one that was moved keeps its entries under its new path. This is the same
 // whether the watcher saw the move or was stopped at the time. Returns whether anything changed.
 pub fn Index.reconcile(edit self, tops: Set<Text>, found: Map<NotePath, Stamp>) -> Bool {
+  // No word or position is touched.
+  claim identical(@postings, old @postings)
+
+  // Every file that was found is in the index, under its stamp.
+  claim every path, stamp in found { @notes.get(path)?.stamp == stamp }
+
   var earlier = Map<Identity, Note>(), earlier_count = 0
   for path, note in @notes {
     if not names.is_within(path, tops) { continue }
@@ -68,6 +80,15 @@ pub fn Index.last_fingerprint(self, path: NotePath) -> Fingerprint? {
 
 // Makes `version` the note's only one. If its contents are indexed already, they're left alone.
 pub fn Index.put(edit self, path: NotePath, version: Version) {
+  claim @last_fingerprint(path) == version.fingerprint
+  claim if (old self).last_fingerprint(path) == version.fingerprint {
+    identical(@postings, old @postings)
+  }
+
+  claim every other: NotePath {
+    other == path or @notes.get(other) == (old @notes).get(other)
+  }
+
   var indexed = @notes.get(path)?.indexed
   if indexed?.fingerprint != version.fingerprint {
     keys = words.split(version.text).map(word => word.key)
@@ -86,6 +107,11 @@ pub fn Index.waiting(self) -> List<NotePath> {
 
 // Ranks the current notes from the postings, and leaves the others to be read.
 pub fn Index.shortlist(self, query: Query, take skipped: List<Skipped>) -> Shortlist {
+  // No waiting note is passed over.
+  claim every path, note in @notes {
+    note.is_current or any listed in result.unindexed { listed.path == path }
+  }
+
   counts = query.phrases.map(phrase => @postings.counts(phrase))
   var ranked = Ranking.new(query), unindexed = List<Unindexed>()
   for path, note in @notes {

@@ -17,6 +17,8 @@ pub fn Postings.new() -> Postings { Postings {} }
 // Adds a version's words, and returns its number. A version that it replaces keeps its places until
 // the next `keep_only`, so an edit costs only as much as the note is long.
 pub fn Postings.add(edit self, keys: [Text]) -> VersionId {
+  claim result == old @version_count and @version_count == result + 1
+
   version = VersionId(@version_count)
   @version_count += 1
   for position, key in keys {

@@ -28,7 +28,19 @@ pub fn parse(terms: [Text]) -> Query? {
   Query { phrases }
 }
 
+spec fn occurs_at(text: [Word], phrase: [Text], start: Int) -> Bool {
+  0 <= start
+    and start + phrase.size <= text.size
+    and every offset in 0..phrase.size { text[start + offset].key == phrase[offset] }
+}
+
+spec fn occurs(text: [Word], phrase: [Text]) -> Bool {
+  any start in 0..text.size { occurs_at(text, phrase, start) }
+}
+
 fn is_at(text: [Word], phrase: Phrase, start: Size) -> Bool {
+  claim result == occurs_at(text, phrase, start)
+
   if phrase.size > text.size - start { return false }
   for offset, key in phrase {
     if text[start + offset].key != key { return false }
@@ -39,6 +51,9 @@ fn is_at(text: [Word], phrase: Phrase, start: Size) -> Bool {
 
 // Returns each position at which the phrase starts.
 fn starts_of(text: [Word], phrase: Phrase) -> List<Size> {
+  claim every start in result { occurs_at(text, phrase, start) }
+  claim result.is_empty() == not occurs(text, phrase)
+
   var starts = List<Size>()
   for start in 0..text.size {
     if is_at(text, phrase, start) { starts.push(start) }
@@ -56,6 +71,12 @@ pub fn Tally.is_match(self) -> Bool { @counts.all(count => count > 0) }
 
 // Returns the lines that have a word of a match on them, or none if the text lacks a phrase.
 pub fn Query.matching_lines(self, text: Str) -> List<Line>? {
+  // The text matches exactly when it has every phrase itself, and no line comes from anywhere else.
+  claim (result is not none) == every phrase in @phrases { occurs(words.split(text), phrase) }
+  claim if result is some(shown) {
+    every line in shown { text.lines().get(line.number - 1) == line.text }
+  }
+
   found = words.split(text)
   var matching = Set<Size>()
   for phrase in @phrases {

@@ -58,6 +58,11 @@ fn Attempt.find_hits(
   shortlist: Shortlist,
   limit: Int?,
 ) -> List<Hit> {
+  // Lines are only ever taken from the one version that was just read.
+  claim before Query.matching_lines(_, text) {
+    last Attempt.read(_, _, _, _) returned some(latest) and latest.text == text
+  }
+
   var ranked = copy shortlist.ranking
   for note in shortlist.unindexed {
     version = @read(top, note.path, note.indexed) else continue

@@ -52,8 +52,8 @@ fn Tracker.open_top(edit self) -> io.Folder {
   top
 }
 
-// Lists and watches everything at or below `tops`.
-fn Tracker.rescan(edit self, top: io.Folder, tops: Set<Text>) {
+// Lists and watches everything at or below `tops`. Returns whether it found a new hard link.
+fn Tracker.rescan(edit self, top: io.Folder, tops: Set<Text>) -> Bool {
   var listing = Listing {}, unwatched = List<(Text, io.Error)>()
   @changes.rewatch(
     tops,
@@ -67,8 +67,7 @@ fn Tracker.rescan(edit self, top: io.Folder, tops: Set<Text>) {
 
   if @index.reconcile(tops, listing.notes) { @is_unsaved = true }
 
-  // A new hard link may be to any note, whose own folder isn't told of it.
-  has_new_link = not tops.has("") and not @unreported.has_all(listing.hard_linked)
+  has_new_link = not @unreported.has_all(listing.hard_linked)
   @unreported = listing.hard_linked
   for skipped in listing.skipped { _ = @unreported.add(skipped.path) }
   for (folder, failure) in unwatched {
@@ -77,7 +76,7 @@ fn Tracker.rescan(edit self, top: io.Folder, tops: Set<Text>) {
   }
 
   @skipped = listing.skipped
-  if has_new_link { @rescan(top, Set.of([""])) }
+  has_new_link
 }
 
 fn Tracker.warn_of_unwatched(edit self, failure: io.Error) {
@@ -86,32 +85,44 @@ fn Tracker.warn_of_unwatched(edit self, failure: io.Error) {
   Log.line("notesearch: searches will be slower until fs.inotify.max_user_watches is raised")
 }
 
+fn Tracker.apply_changes(edit self, top: io.Folder) {
+  touched = @changes.take_touched()
+  for path in touched {
+    if NotePath.of(path) is some(note) { @index.distrust(note) }
+  }
+
+  tops = touched.union(@unreported)
+  if tops.is_empty() { return }
+
+  // A new hard link may be to any note, whose own folder isn't told of it.
+  has_new_link = @rescan(top, tops)
+  if has_new_link and not tops.has("") { _ = @rescan(top, Set.of([""])) }
+
+  for path in @changes.take_new_files() {
+    // A hard link is created too, but it isn't a new file.
+    if NotePath.of(path) is some(note) and not @unreported.has(path) { @index.start_empty(note) }
+  }
+}
+
 // Makes every note that was changed before this call wait to be indexed.
 pub fn Tracker.refresh(edit self) {
+  claim if succeeds { Changes.catch_up(_) returned _ }
+
   top = @open_top()
   @changes.catch_up()
 
   // A note that's moved during a rescan can slip through it, so look again at what has changed
   // meanwhile. The limit keeps a busy writer from holding up a search.
   for _ in 0..max_rescans {
-    touched = @changes.take_touched()
-    for path in touched {
-      if NotePath.of(path) is some(note) { @index.distrust(note) }
-    }
-
-    tops = touched.union(@unreported)
-    if not tops.is_empty() { @rescan(top, tops) }
-    for path in @changes.take_new_files() {
-      // A hard link is created too, but it isn't a new file.
-      if NotePath.of(path) is some(note) and not @unreported.has(path) { @index.start_empty(note) }
-    }
-
+    @apply_changes(top)
     @changes.catch_up()
     if not @changes.has_touched() { break }
   }
 }
 
 pub fn Tracker.shortlist(edit self, query: Query) -> Shortlist {
+  claim before Index.shortlist(_, _, _) { Tracker.refresh(_) returned _ }
+
   @refresh()
   @index.shortlist(query, @skipped)
 }

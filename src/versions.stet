@@ -91,6 +91,14 @@ table refusal(has_only_grown: Bool, writer: Writer, age: Age) -> Refusal? {
   false | :unknown             | :quiet     => none
 }
 
+// However long a writer has paused, what it may have overwritten isn't read.
+claim every age: Age { refusal(false, :present, age) is not none }
+
+// A note that was closed more than a tick ago is always read.
+claim every has_only_grown: Bool, age: Age {
+  age is :this_tick or refusal(has_only_grown, :absent, age) is none
+}
+
 fn age_of(stamp: Stamp, now: Moment) -> Age {
   if stamp.could_repeat(now) { return :this_tick }
   if is_recent(stamp.changed, now, writer_pause) { :recent } else { :quiet }
