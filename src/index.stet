@@ -43,6 +43,9 @@ pub fn Index.reconcile(edit self, tops: Set<Text>, found: Map<NotePath, Stamp>) 
 
   // Every file that was found is in the index, under its stamp.
   claim every path, stamp in found { @notes.get(path)?.stamp == stamp }
+  claim if result {
+    every path, _ in @notes { found.has(path) or not names.is_within(path, tops) }
+  }
 
   var earlier = Map<Identity, Note>(), earlier_count = 0
   for path, note in @notes {

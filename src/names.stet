@@ -23,6 +23,10 @@ fn without_copy_number(name: Str) -> Str {
 
 // Hidden names cover most editors' working files, and folders such as .git and .trash.
 fn is_left_out(name: Str) -> Bool {
+  // The files that Vim and Emacs make by default.
+  claim if name.starts_with(".") or name.ends_with("~") { result }
+  claim if name.starts_with("#") and name.ends_with("#") { result }
+
   if name.is_empty() or name.starts_with(".") or name.ends_with("~") { return true }
   if name.starts_with("#") and name.ends_with("#") { return true }
 
@@ -31,7 +35,13 @@ fn is_left_out(name: Str) -> Bool {
 }
 
 // A folder that's left out takes everything below it along.
-pub fn is_searched(path: Str) -> Bool { path.split('/').all(name => not is_left_out(name)) }
+pub fn is_searched(path: Str) -> Bool {
+  claim if result {
+    not path.ends_with("~") and not path.starts_with(".") and not path.contains("/.")
+  }
+
+  path.split('/').all(name => not is_left_out(name))
+}
 
 pub fn join(folder: Str, name: Str) -> Text {
   if folder.is_empty() { name } else { "{folder}/{name}" }

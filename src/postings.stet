@@ -9,6 +9,10 @@ data Place { version: VersionId, position: u32 }
 
 // Each word's places are sorted by version, and then by position.
 pub type Postings { places: Map<Text, List<Place>> = Map(), pub readonly version_count: Size = 0 }
+  // So a version that's added starts with no words but its own.
+  claim every _, places in @places {
+    every place in places { place.version < @version_count }
+  }
 
 pub Postings is Bytes
 
@@ -34,6 +38,13 @@ fn Place.is_before(self, version: VersionId, position: Int) -> Bool {
 
 // Returns the starts that have one of `places` exactly `offset` words later.
 fn followed_by(starts: [Place], places: [Place], offset: Size) -> List<Place> {
+  // A phrase never goes on in another version.
+  claim every start in result {
+    starts.has(start) and any place in places {
+      place.version == start.version and place.position == start.position + offset
+    }
+  }
+
   var kept = List<Place>(), next = 0
   for start in starts {
     wanted = Int(start.position) + offset
@@ -67,6 +78,8 @@ pub fn Postings.counts(self, phrase: Phrase) -> List<Size> {
 pub fn Postings.keep_only(edit self, live: Set<VersionId>) -> List<VersionId?> {
   var renumbered = List<VersionId?>(), kept = 0
   for version in 0..@version_count {
+    invariant every number in renumbered { number is none or (number is some(id) and id < kept) }
+
     is_live = live.has(VersionId(version))
     renumbered.push(if is_live { VersionId(kept) } else { none })
     kept += Int(is_live)
@@ -74,12 +87,23 @@ pub fn Postings.keep_only(edit self, live: Set<VersionId>) -> List<VersionId?> {
 
   if kept == @version_count { return renumbered }
 
-  for _, edit places in @places { places = renumber(places, renumbered) }
-  @places.retain((_, places) => not places.is_empty())
+  var remaining = Map<Text, List<Place>>()
+  for word, places in take replace(edit @places, Map()) {
+    invariant every _, done in remaining {
+      every place in done { place.version < kept }
+    }
+
+    moved = renumber(places, renumbered)
+    if not moved.is_empty() { remaining[word] = moved }
+  }
+
+  @places = remaining
   @version_count = kept
   renumbered
 }
 
 fn renumber(places: [Place], renumbered: [VersionId?]) -> List<Place> {
+  claim every place in result { renumbered.has(place.version) }
+
   places.filter_map(place => Place { ..place, version: try renumbered[place.version] })
 }
