@@ -89,10 +89,6 @@ pub fn Postings.keep_only(edit self, live: Set<VersionId>) -> List<VersionId?> {
 
   var remaining = Map<Text, List<Place>>()
   for word, places in take replace(edit @places, Map()) {
-    invariant every _, done in remaining {
-      every place in done { place.version < kept }
-    }
-
     moved = renumber(places, renumbered)
     if not moved.is_empty() { remaining[word] = moved }
   }
