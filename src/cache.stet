@@ -25,8 +25,7 @@ pub fn Cache.of(notes: Path) -> Cache {
     else settings.path("HOME/.cache/notesearch")
     else fail settings.invalid("HOME", "it isn't set")
 
-  // The name is short, since a socket's path has to be. It's hidden so that it's never searched,
-  // even if it's inside the notes folder.
+  // The name is hidden so that the cache is never searched, even if it's inside the notes folder.
   key = codec.hex(sha256.sha256(io.real_path(notes))[..8])
   Cache { folder: "{root}/.{key}" }
 }

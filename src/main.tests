@@ -3,7 +3,9 @@ import file_details
 import io
 import sim
 import tasks
-import server/scenarios { CommandResult, HostProcess, run_command, start_command, wait, write_file }
+import server/scenarios {
+  CommandResult, HostProcess, main_host, run_command, start_command, wait, write_file,
+}
 
 with scenarios
 
@@ -229,5 +231,54 @@ test "whatever fails while the watcher runs, later searches are right" {
 
     if each(false, true) { _ = start_watcher() }
     expect paths_with("bread") == "shopping.txt" and paths_with("milk") == "work/plan.md"
+  })
+}
+
+test "a search doesn't match one word from before an edit and one from after it" {
+  with_notes(() => {
+    write_file("notes/a", "green tea")
+    _ = start_watcher()
+    result = find_during("green tea", () => write_file("notes/a", "green ink"))
+    expect result == CommandResult { stdout: "a\n  1: green tea\n" }
+      or result == CommandResult { exit_code: 1 }
+  })
+}
+
+test "a search gives up on a note that never stops changing, and names it" {
+  with_notes(() => {
+    sim.set_max_delay(0ms)
+    write_file("notes/a", "eggs")
+    result = tasks.cancel_when(
+      () => find("eggs"),
+      () => while tasks.sleep(5ms) is :woke { write_file("notes/a", "eggs") },
+    )
+    expect result == CommandResult {
+      exit_code: 2,
+      stdout: "shopping.txt\n  1: eggs\n",
+      stderr: "notesearch: skipped a: it keeps changing\n",
+    }
+  })
+}
+
+test "an edit that no event reports is found within a minute" {
+  with_notes(() => {
+    _ = start_watcher()
+    main_host().edit_disk(disk => { disk.files["notes/unreported"] = copy "green tea".bytes })
+    expect paths_with("tea") == ""
+    wait(1m)
+    expect paths_with("tea") == "unreported"
+  })
+}
+
+test "a watcher doesn't answer for a folder that its path no longer leads to" {
+  with_notes(() => {
+    write_file("other/a", "green tea")
+    file_details.make_symlink("notes", "link")
+    process = start_command("watch link")
+    wait(5s)
+    io.remove("link")
+    file_details.make_symlink("other", "link")
+    expect paths_with("eggs") == "shopping.txt"
+    expect process.wait_for_exit(1s) == 2
   })
 }

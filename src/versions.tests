@@ -84,3 +84,14 @@ test "a disk whose clock counts whole seconds gets two of them" {
   pause(1s)
   expect text_of("a") == "milk"
 }
+
+test "if the system can't say who has a note open, it has to be quiet for a second" {
+  leave_whole_second()
+  io.save("a", "milk")
+  pause(100ms)
+  FileInfo.has_writer_in.answer_next(:unknown)
+  expect text_of("a") fails Refusal.changing
+  pause(1s)
+  FileInfo.has_writer_in.answer_next(:unknown)
+  expect text_of("a") == "milk"
+}

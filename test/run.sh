@@ -2,11 +2,9 @@
 # Tests the built program, $PROGRAM, with real files, inotify and signals. It runs in an empty folder.
 set -eu
 
-# A socket's path has to be short, so the cache isn't in this folder.
-XDG_CACHE_HOME=$(mktemp -d)
-export XDG_CACHE_HOME
+export XDG_CACHE_HOME="$PWD/cache"
 watcher=
-trap 'kill -KILL $watcher 2> /dev/null || true; rm -rf "$XDG_CACHE_HOME"' EXIT
+trap 'kill -KILL $watcher 2> /dev/null || true' EXIT
 
 # wait_for_status TEXT: waits up to 20 seconds.
 wait_for_status() {

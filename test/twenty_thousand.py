@@ -4,7 +4,6 @@ import itertools
 import os
 import random
 import subprocess
-import tempfile
 import threading
 import time
 from pathlib import Path
@@ -62,8 +61,7 @@ def check_edits_and_moves(notes):
         output = search(*terms)
         expected = [path for path, text in texts.items() if all(f" {term} " in text for term in terms)]
         assert expected and paths_in(output) == sorted(expected), terms
-        with tempfile.TemporaryDirectory() as empty:
-            assert output == search(*terms, cache=empty), terms
+        assert output == search(*terms, cache=os.path.abspath("no-cache")), terms
 
 
 def check_no_mixing():
@@ -118,7 +116,5 @@ def main():
         watcher.wait()
 
 
-# A socket's path has to be short, so the cache isn't in this folder.
-with tempfile.TemporaryDirectory() as folder:
-    os.environ["XDG_CACHE_HOME"] = folder
-    main()
+os.environ["XDG_CACHE_HOME"] = os.path.abspath("cache")
+main()
