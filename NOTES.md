@@ -12,3 +12,17 @@
 5. Moving a note changes only its path in the index.
 6. If a note couldn't be searched, I'm told.
 7. My notes are never changed.
+
+## Other rules
+- A search waits up to 3 seconds in all for saves that are under way, and then skips those notes.
+- Rule 2 has two gaps, as Linux tells no more. On another user's file or a network disk, it doesn't say whether a note is open, so one counts as saved after a quiet second. And an open note counts as having grown if the part that was indexed is intact, even if a later part is being overwritten.
+- Some changes cause no event: those made from another machine, through a mapping that stays open, or through a hard link that has since been made outside the folder. The watcher compares every note's size and times once a minute, and finds them then.
+- Notes that are known to have hard links, and folders that there's no inotify watch left for, are checked at every search.
+- If a note vanishes during a search, the search starts again, and after three tries names it as skipped.
+- A search does without a watcher that hasn't answered in 3 seconds.
+- A folder has at most one watcher. It exits with 2 if the folder is moved or removed, or its cache is deleted. `status` exits with 1 if none answers.
+- A search has to name the watched folder itself to use its index. A subfolder is searched directly.
+- The index is saved once it's built, then at most every five minutes, and when the watcher is stopped. A deleted note's words stay in the saved file until then. Only its owner can read it, and a damaged one is reported and built again.
+- A word is a run of letters and digits, so `don't` and `snake_case` are phrases of two. Chinese, Japanese, Thai, Lao, Khmer and Burmese are matched character by character. A term with no word in it is an error.
+- Notes are read as UTF-8, and a bad byte separates words. A file with a zero byte in its first 8 KB isn't text, so UTF-16 isn't searched.
+- Paths are shown relative to the folder, and equal scores go by path. A tab is shown as a space, and other control characters as U+FFFD.
