@@ -26,8 +26,8 @@ Before it answers, the watcher puts a marker in its inotify queue and reads up t
 ## What's proved, and what's tested
 | Rule | Proved | Only tested |
 |-|-|-|
-| A fresh save is found | The watcher catches up on events before each answer, and lists every waiting note to be read directly | That the marker comes after every earlier event, that events make the right notes wait, and that the search reads them |
-| Versions aren't mixed | A result's lines come from one read, whose text has every term. A new version starts with no entries in the index, and a phrase there never goes on in another version. The rule for reading refuses a note that's known to be open for writing, unless it has only grown | Finding out whether a note is open, has grown or changed during the read. Splitting words, and choosing the lines |
+| A fresh save is found | The watcher's list of candidates is made only after it has caught up on events, and names every waiting note, to be read directly | That the marker comes after every earlier event, that events make the right notes wait, and that the search reads them |
+| Versions aren't mixed | Lines are only taken from the text that was just read, and only if that text has every term. A new version starts with no entries in the index, and a phrase there never goes on in another version. The rule for reading refuses a note that's known to be open for writing, unless it has only grown | Finding out whether a note is open, has grown or changed during the read. Splitting words, choosing the lines, and putting the results together |
 | No swap or backup files | The test of names rejects every hidden path, and every one that ends in `~`. That each result's path passes it is checked at run time | The other endings, and that it accepts ordinary names |
 | Settled results equal a new index's | Nothing | Against a model, with random edits, moves and restarts. With kills, power cuts and disk faults in simulation. With real inotify, including an overflow, and on 20,000 notes |
 | A move changes only the path | Updating paths touches no word or position, and nor does indexing a note whose contents are the ones that it has already | That a moved file is recognized |
