@@ -7,6 +7,7 @@ import system
 import tasks
 import unix
 import ./names
+import ./versions { Fingerprint }
 
 const marker_timeout = 10s
 
@@ -18,6 +19,13 @@ pub type Changes {
   folders: Map<Int, Text> = Map(),  // Each watch's folder, as of its last listing.
   touched: Set<Text> = Set(),
   new_files: Set<Text> = Set(),  // Those that were created, and haven't been closed yet.
+
+  // Each note's whole contents at some time, for as long as no event says that it has been closed
+  // or replaced since. Whatever follows them in the file can't be left over from another save.
+  baselines: Map<Text, Fingerprint> = Map(),
+
+  // Until these folders are listed again, events below them may be missing or have the wrong path.
+  untracked: Set<Text> = Set(),
 }
 
 fn add_watch(watcher: unix.Watcher, path: Path) -> Int {
@@ -67,6 +75,20 @@ pub fn Changes.wait(self) -> Watch.read { Watch.read(@watcher) }
 
 pub fn Changes.touch(edit self, path: Str) { _ = @touched.add(path) }
 
+// Call this when what's at `folder` may have changed in ways that weren't reported.
+pub fn Changes.lose_track(edit self, folder: Str) {
+  _ = @untracked.add(folder)
+  @touch(folder)
+}
+
+pub fn Changes.baseline(self, path: Str) -> Fingerprint? {
+  if names.is_within(path, @untracked) { none } else { @baselines.get(path) }
+}
+
+pub fn Changes.set_baseline(edit self, path: Str, baseline: Fingerprint?) {
+  if baseline is some(whole) { @baselines[path] = whole } else { _ = @baselines.swap_remove(path) }
+}
+
 pub fn Changes.record(edit self, outcome: Watch.read) {
   match outcome {
     :ok(events) => for event in events { @record_event(event) }
@@ -77,23 +99,23 @@ pub fn Changes.record(edit self, outcome: Watch.read) {
 }
 
 fn Changes.record_event(edit self, event: unix.Change) {
-  if event.kind is :events_lost {
-    @new_files.clear()
-    return @touch("")
-  }
+  if event.kind is :events_lost { return @lose_track("") }
 
   folder = copy (@folders.get(event.id) else return)
-  if event.name.is_empty() { return @touch(folder) }
+  path = if event.name.is_empty() {
+    folder
+  } else {
+    names.join(folder, system.decode_file_name(event.name))
+  }
 
-  path = names.join(folder, system.decode_file_name(event.name))
-  if not names.is_searched(path) { return }
+  if not event.name.is_empty() and not names.is_searched(path) { return }
 
   @touch(path)
-  match event.kind {
-    :created if not event.is_folder => _ = @new_files.add(path)
-    :written | :metadata_changed => {}
-    else => _ = @new_files.swap_remove(path)
-  }
+  if event.kind is :written | :metadata_changed { return }
+  if event.is_folder or event.name.is_empty() { return @lose_track(path) }
+
+  @set_baseline(path, none)
+  if event.kind is :created { _ = @new_files.add(path) } else { _ = @new_files.swap_remove(path) }
 }
 
 // Records every change that was made before this call. The kernel queues an event before the call
@@ -115,5 +137,16 @@ pub fn Changes.catch_up(edit self) {
 }
 
 pub fn Changes.has_touched(self) -> Bool { not @touched.is_empty() }
-pub fn Changes.take_touched(edit self) -> Set<Text> { replace(edit @touched, Set()) }
+
+// The caller has to list and watch these paths again.
+pub fn Changes.take_touched(edit self) -> Set<Text> {
+  untracked = replace(edit @untracked, Set())
+  if not untracked.is_empty() {
+    @baselines.retain((path, _) => not names.is_within(path, untracked))
+    @new_files.retain(path => not names.is_within(path, untracked))
+  }
+
+  replace(edit @touched, Set())
+}
+
 pub fn Changes.take_new_files(edit self) -> Set<Text> { replace(edit @new_files, Set()) }

@@ -56,3 +56,61 @@ test "lost events touch everything, and that marker doesn't end the next wait ea
   Watch.read.answer_next(:ok([unix.Change { id: old_marker, kind: :metadata_changed }]))
   expect changes.news() == ["a"]
 }
+
+const milk = versions.fingerprint_of("milk")
+
+// Returns a watcher that knows what work/a holds.
+fn watch_milk() -> Changes {
+  var changes = watch_notes()
+  io.save("notes/work/a", "milk")
+  _ = changes.news()
+  changes.set_baseline("work/a", milk)
+  changes
+}
+
+test "a baseline outlasts writes to its note, and whatever happens to the others" {
+  var changes = watch_milk()
+  file = io.open_to_write("notes/work/a")
+  file.add(" and eggs")
+  file_details.chmod(each("notes/work/a", "notes/work"), 0o700)
+  io.save("notes/work/b", "tea")
+  io.make_folders("notes/home")
+  changes.touch("")
+  _ = changes.news()
+  expect changes.baseline("work/a") == milk
+  file.close()
+}
+
+type Interruption = close | replace | move_and_back | move_folder_and_back | overflow
+
+test "a baseline ends once its note may have been saved again" {
+  var changes = watch_milk()
+  match each(Interruption.all) {
+    :close => io.open_to_write("notes/work/a").add(" and eggs")
+    :replace => io.save("notes/work/a", "milk and eggs")
+    :move_and_back => {
+      io.rename("notes/work/a", "outside")
+      io.rename("outside", "notes/work/a")
+    }
+    :move_folder_and_back => {
+      io.rename("notes/work", "outside")
+      io.rename("outside", "notes/work")
+    }
+    :overflow => Watch.read.answer_next(:ok([unix.Change { id: -1, kind: :events_lost }]))
+  }
+
+  changes.catch_up()
+  expect changes.baseline("work/a") is none
+  _ = changes.take_touched()
+  expect changes.baseline("work/a") is none
+}
+
+test "a file that's created in a moved folder isn't taken for a new one at the old path" {
+  var changes = watch_notes()
+  io.rename("notes/work", "notes/home")
+  io.make_folders("notes/work")
+  files = [io.open_to_write("notes/home/a"), io.open_to_write("notes/b")]
+  expect changes.news().has("work/a")
+  expect changes.take_new_files() == Set.of(["b"])
+  for file in take files { file.close() }
+}
