@@ -1,7 +1,7 @@
 # Notes
 
 ## Open questions
-- **Is a note that a program still has open for writing saved?** Linux can't say whether a writer has paused halfway through overwriting it, and the spec forbids mixing versions. So such a note is searched only if it has just grown since it was indexed, or since the watcher saw it created. Otherwise it's left out until it's closed, and the search says so. That includes a log that was already open when it was first seen.
+- **Is a note that a program still has open for writing saved?** Linux can't say whether a writer has paused halfway through overwriting it, and the spec forbids mixing versions. So such a note is searched only if it's exactly as it was indexed, or if the watcher has seen it do nothing but grow since it was last whole or was created. Otherwise it's left out until it's closed, and the search says so. That includes a log that was already open when it was first seen, one that grew while no watcher ran, one that has hard links, and one that grew just as it was moved or as another program closed it.
 - **Which files are notes?** The spec names no extensions, so every regular text file is one, apart from hidden, swap and backup files. README.md lists those names. A real note called `plan.bak` is never found.
 
 ## Rules that must always hold
@@ -15,7 +15,7 @@
 
 ## Other rules
 - A search waits up to 3 seconds in all for saves that are under way, and then skips those notes.
-- Rule 2 has two gaps, as Linux tells no more. On another user's file or a network disk, it doesn't say whether a note is open, so one counts as saved after a quiet second. And an open note counts as having grown if the part that was indexed is intact, even if a later part is being overwritten.
+- Rule 2 has two gaps, as Linux tells no more. On another user's file or a network disk, it doesn't say whether a note is open, so one counts as saved after a quiet second. And it doesn't say where a note was written. So if text is added to an open note and then overwritten, with no close in between and before the watcher has read it (usually 0.2 s), that counts as growth. So does overwriting a file just after linking it into the folder and removing its other name. Never searching an open note that has changed would close this second gap, at the cost of open logs.
 - Some changes cause no event: those made from another machine, through a mapping that stays open, or through a hard link that has since been made outside the folder. The watcher compares every note's size and times once a minute, and finds them then.
 - Notes that are known to have hard links, and folders that there's no inotify watch left for, are checked at every search.
 - If a note vanishes during a search, the search starts again, and after three tries names it as skipped.

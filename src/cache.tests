@@ -16,7 +16,7 @@ fn new_cache() -> Cache {
 fn index_note(edit notes: Index, text: Str) {
   io.save("notes/a", text)
   _ = tasks.sleep(3s)
-  notes.put("a", versions.read(io.Folder.open_to_read("notes"), "a", none))
+  notes.put("a", versions.read(io.Folder.open_to_read("notes"), "a", :nothing))
 }
 
 test "a folder has one cache, however its path is spelled" {

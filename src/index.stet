@@ -69,13 +69,13 @@ pub fn Index.distrust(edit self, path: NotePath) {
   if edit @notes.get(path) is some(note) { note.is_current = false }
 }
 
-// Records that a note began empty. Whatever its first writer adds then counts as growth, and can be
-// read while the file is still open.
-pub fn Index.start_empty(edit self, path: NotePath) {
-  note = @notes.get(path) else return
-  @put(path, Version { stamp: note.stamp, fingerprint: versions.fingerprint_of([]), text: "" })
-  @distrust(path)
+// Returns what the note holds, unless it's waiting.
+pub fn Index.current_fingerprint(self, path: NotePath) -> Fingerprint? {
+  note = try @notes.get(path)
+  if note.is_current { note.indexed?.fingerprint } else { none }
 }
+
+pub fn Index.stamp(self, path: NotePath) -> Stamp? { @notes.get(path)?.stamp }
 
 pub fn Index.last_fingerprint(self, path: NotePath) -> Fingerprint? {
   @notes.get(path)?.indexed?.fingerprint

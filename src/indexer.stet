@@ -4,6 +4,7 @@ import io
 import ./cache { Cache }
 import ./names { NotePath }
 import ./tracker { Tracker }
+import ./versions { Refusal }
 
 const settle_delay = 200ms  // Lets a save's several steps finish before they're looked at.
 const work_slice = 20ms     // How long indexing may keep a search waiting, plus one note.
@@ -50,7 +51,6 @@ fn Indexer.start_round(edit self, now: MonotonicTime) {
 
   @next_round = @next_audit
   @tracker.refresh()
-  if @tracker.changes.has_touched() { @schedule_round() }
   @backlog = @tracker.index.waiting()
 }
 
@@ -58,7 +58,7 @@ fn Indexer.index_for_a_slice(edit self) {
   top = io.Folder.open_to_read(@top)
   end = Clock.monotonic() + work_slice
   while Clock.monotonic() < end and @backlog.pop() is some(path) {
-    @tracker.index_note(top, path) catch why {
+    @tracker.index_note(top, path) catch Refusal(why) {
       // The other refusals end with an event, and each search reports them until then.
       if why is :changing { @schedule_round() }
       continue
@@ -83,5 +83,6 @@ pub fn Indexer.work(edit self) {
   now = Clock.monotonic()
   if @backlog.is_empty() and now >= @next_round { @start_round(now) }
   if not @backlog.is_empty() { @index_for_a_slice() }
+  if @tracker.changes.has_touched() { @schedule_round() }
   if @backlog.is_empty() and now >= @next_save { @save() }
 }

@@ -186,14 +186,15 @@ test "a note that's moved during a search is found under one name" {
   })
 }
 
+const held_open = "notesearch: skipped a: a program is writing it, and hasn't closed it\n"
+
 test "a note that's left half overwritten is named, and not mixed" {
   with_notes(() => {
     write_file("notes/a", "green tea")
     _ = start_watcher()
     file = io.open_to_write("notes/a")
     file.write_at(0, "black")
-    stderr = "notesearch: skipped a: a program is writing it, and hasn't closed it\n"
-    expect find("black tea") == CommandResult { exit_code: 2, stderr }
+    expect find("black tea") == CommandResult { exit_code: 2, stderr: held_open }
 
     file.write_at(6, "ink")
     file.close()
@@ -280,5 +281,38 @@ test "a watcher doesn't answer for a folder that its path no longer leads to" {
     file_details.make_symlink("other", "link")
     expect paths_with("eggs") == "shopping.txt"
     expect process.wait_for_exit(1s) == 2
+  })
+}
+
+// Saves two more lines in a, and at once starts to overwrite it with a version that begins as the
+// old one did. Returns the file, still open, with one line from each.
+fn save_and_half_overwrite(start: Str) -> io.File {
+  io.open_to_write("notes/a").add("eeee\neeee\n")
+  file = io.open_to_write("notes/a")
+  file.write_at(0, "{start}ffff\n")
+  file
+}
+
+type Watching = throughout | stopped | restarted
+
+test "an open note doesn't pass for grown if it was saved after it was indexed" {
+  with_notes(() => {
+    start = each("head\n", "")
+    watching = each(Watching.all)
+    write_file("notes/a", start)
+    process = start_watcher()
+    if watching is not :throughout { stop(process) }
+    file = save_and_half_overwrite(start)
+    if watching is :restarted { _ = start_watcher() }
+
+    // The second search comes after the watcher has had time to index it.
+    for _ in 0..2 {
+      expect find("eeee ffff") == CommandResult { exit_code: 2, stderr: held_open }
+      wait(2m)
+    }
+
+    file.write_at(start.size + 5, "ffff\n")
+    file.close()
+    expect paths_with("'ffff ffff'") == "a" and paths_with("eeee") == ""
   })
 }

@@ -8,9 +8,10 @@ import ./listings { Listing, Skipped }
 import ./names { NotePath }
 import ./queries { Query }
 import ./search { Shortlist }
-import ./versions { Refusal }
+import ./versions { Fingerprint, Known, Refusal, Stamp, Version }
 
 const max_rescans = 3
+const max_reads = 3  // Of a growing note, before a search is left to find that it keeps changing.
 
 pub type Tracker {
   top: Path,
@@ -47,7 +48,7 @@ fn Tracker.open_top(edit self) -> io.Folder {
 
   top = io.Folder.open_to_read(@top)
   stat = top.stat() else fail io.error(@top, :missing)
-  if not (@top_stat is some(earlier) and earlier.is_same_file(stat)) { @changes.touch("") }
+  if not (@top_stat is some(earlier) and earlier.is_same_file(stat)) { @changes.lose_track("") }
   @top_stat = stat
   top
 }
@@ -75,8 +76,21 @@ fn Tracker.rescan(edit self, top: io.Folder, tops: Set<Text>) -> Bool {
     @warn_of_unwatched(failure)
   }
 
+  for path, stamp in listing.notes {
+    if names.is_within(path, @unreported) {
+      @changes.set_baseline(path, none)
+    } else if @index.current_fingerprint(path) is some(current) {
+      @changes.set_baseline(path, current.as_baseline(stamp))
+    }
+  }
+
   @skipped = listing.skipped
   has_new_link
+}
+
+// A note that may be closed without an event can't have a baseline.
+fn Tracker.set_baseline(edit self, path: Str, baseline: Fingerprint?) {
+  @changes.set_baseline(path, if names.is_within(path, @unreported) { none } else { baseline })
 }
 
 fn Tracker.warn_of_unwatched(edit self, failure: io.Error) {
@@ -98,10 +112,8 @@ fn Tracker.apply_changes(edit self, top: io.Folder) {
   has_new_link = @rescan(top, tops)
   if has_new_link and not tops.has("") { _ = @rescan(top, Set.of([""])) }
 
-  for path in @changes.take_new_files() {
-    // A hard link is created too, but it isn't a new file.
-    if NotePath.of(path) is some(note) and not @unreported.has(path) { @index.start_empty(note) }
-  }
+  // Whatever a new file's first writer adds counts as growth.
+  for path in @changes.take_new_files() { @set_baseline(path, versions.fingerprint_of([])) }
 }
 
 // Makes every note that was changed before this call wait to be indexed.
@@ -120,17 +132,53 @@ pub fn Tracker.refresh(edit self) {
   }
 }
 
+// Reads a note, even an open one if it has only been added to since its baseline.
+fn Tracker.read(edit self, top: io.Folder, path: NotePath) -> Version {
+  baseline = @changes.baseline(path)
+  version = versions.read(top, path, @known(path))
+  @set_baseline(path, version.fingerprint.as_baseline(version.stamp))
+
+  // The note may have been saved and opened again just before the read, which only its events show.
+  if baseline is some(earlier) and earlier != version.fingerprint {
+    @changes.catch_up()
+    if @changes.baseline(path) != version.fingerprint { fail Refusal.changing }
+  }
+
+  version
+}
+
+fn Tracker.known(self, path: NotePath) -> Known {
+  if @changes.baseline(path) is some(version) { return :baseline(version) }
+  if @index.last_fingerprint(path) is some(version) { :earlier(version) } else { :nothing }
+}
+
+// Returns the newest version of a waiting note that may still be open. A search can't tell growth
+// from a half-written save by itself, since it gets no events.
+fn Tracker.latest(edit self, top: io.Folder, path: NotePath) -> Fingerprint? {
+  for _ in 0..max_reads {
+    baseline = try @changes.baseline(path)
+    if @index.stamp(path)?.size == baseline.size { return baseline }
+    version = @read(top, path) catch Refusal(_) { continue }
+    return version.fingerprint.as_baseline(version.stamp)
+  }
+
+  none
+}
+
 pub fn Tracker.shortlist(edit self, query: Query) -> Shortlist {
   claim before Index.shortlist(_, _, _) { Tracker.refresh(_) returned _ }
 
   @refresh()
-  @index.shortlist(query, @skipped)
+  top = io.Folder.open_to_read(@top)
+  var shortlist = @index.shortlist(query, @skipped)
+  for edit note in shortlist.unindexed { note.latest = @latest(top, note.path) }
+  shortlist
 }
 
 // Indexes a waiting note. If it can't be read whole, this fails with why, and it goes on waiting.
 pub fn Tracker.index_note(edit self, top: io.Folder, path: NotePath) {
   started = Clock.now()
-  version = versions.read(top, path, @index.last_fingerprint(path))
+  version = @read(top, path)
 
   // After a restart, the stamp is all that shows whether the note has changed.
   if version.stamp.could_repeat(started) { fail Refusal.changing }

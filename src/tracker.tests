@@ -220,7 +220,7 @@ test "searches agree with a model at any time, and with a new index in the end" 
         tracker.refresh()
         path = tracker.index.waiting().first() else continue
         _ = tasks.sleep(30ms)
-        tracker.index_note(io.Folder.open_to_read("notes"), path) catch why {
+        tracker.index_note(io.Folder.open_to_read("notes"), path) catch Refusal(why) {
           expect why is :changing
         }
       }

@@ -24,6 +24,13 @@ pub Fingerprint is Bytes
 // A file that isn't text counts as a note with nothing in it.
 pub data Version { stamp: Stamp, fingerprint: Fingerprint, text: Text }
 
+// A version that's known to have been whole, which is all that can excuse reading an open note.
+// - `earlier`: the note may have been saved since, so this only helps if it's still all there is.
+// - `latest`: it was the newest when the search began, so it will do even if more follows it now.
+// - `baseline`: the note hasn't been closed since, so what follows it is no part of another save.
+//   Only the watcher can know that, and it has to make sure of it again after the read.
+pub type Known = nothing | earlier(Fingerprint) | latest(Fingerprint) | baseline(Fingerprint)
+
 // - `changing`: it may be in the middle of a save, so try again shortly.
 // - `held_open`: a program has it open, and may have paused halfway through overwriting it.
 pub type Refusal = changing | held_open | gone | unreadable(FsError)
@@ -55,6 +62,11 @@ pub fn fingerprint_of(contents: [u8]) -> Fingerprint {
   Fingerprint { size: contents.size, hash: sha256.sha256(contents) }
 }
 
+// Returns none for a file that isn't text, since its fingerprint isn't of its contents.
+pub fn Fingerprint.as_baseline(self, stamp: Stamp) -> Fingerprint? {
+  if @size == stamp.size { self } else { none }
+}
+
 fn Fingerprint.is_start_of(self, contents: [u8]) -> Bool {
   @size <= contents.size and fingerprint_of(contents[..@size]) == self
 }
@@ -81,22 +93,41 @@ type Writer = absent | present | unknown
 // How long ago the file last changed: within a `clock_tick`, within `writer_pause`, or before both.
 type Age = this_tick | recent | quiet
 
-// Decides whether contents that stayed the same throughout a read are one whole version.
-table refusal(has_only_grown: Bool, writer: Writer, age: Age) -> Refusal? {
-  true  | _                    | _          => none
-  false | _                    | :this_tick => :changing
-  false | :absent              | _          => none
-  false | :present or :unknown | :recent    => :changing
-  false | :present             | :quiet     => :held_open
-  false | :unknown             | :quiet     => none
+// Says why contents that stayed the same throughout a read may not be one whole version.
+table doubt(writer: Writer, age: Age) -> Refusal? {
+  _                    | :this_tick => :changing
+  :absent              | _          => none
+  :present or :unknown | :recent    => :changing
+  :present             | :quiet     => :held_open
+  :unknown             | :quiet     => none
 }
 
-// However long a writer has paused, what it may have overwritten isn't read.
-claim every age: Age { refusal(false, :present, age) is not none }
+// Returns as much of `contents` as is one whole version.
+fn whole_part(contents: [u8], known: Known, writer: Writer, age: Age) -> [u8] {
+  // However long a writer has paused, what it may have overwritten isn't read.
+  claim if succeeds and (writer is :present or age is :this_tick) {
+    match known {
+      :nothing => false
+      :earlier(version) | :latest(version) => fingerprint_of(result) == version
+      :baseline(version) => fingerprint_of(result[..version.size]) == version
+    }
+  }
 
-// A note that was closed more than a tick ago is always read.
-claim every has_only_grown: Bool, age: Age {
-  age is :this_tick or refusal(has_only_grown, :absent, age) is none
+  // An old version never stands in for a later save.
+  claim if succeeds {
+    result == contents or (known is :latest(_) and contents.starts_with(result))
+  }
+
+  // A note that was closed more than a tick ago is always read, and in full.
+  claim if writer is :absent and age is not :this_tick { succeeds and result == contents }
+
+  why = doubt(writer, age) else return contents
+  match known {
+    :earlier(version) if version == fingerprint_of(contents) => contents
+    :latest(version) if version.is_start_of(contents) => contents[..version.size]
+    :baseline(version) if version.is_start_of(contents) => contents
+    else => fail why
+  }
 }
 
 fn age_of(stamp: Stamp, now: Moment) -> Age {
@@ -106,7 +137,7 @@ fn age_of(stamp: Stamp, now: Moment) -> Age {
 
 fn current_stamp(file: io.File) -> Stamp { stamp_of(file_details.metadata_of(file)) }
 
-fn read_file(top: io.Folder, path: NotePath, indexed: Fingerprint?) -> Version {
+fn read_file(top: io.Folder, path: NotePath, known: Known) -> Version {
   // The order matters. A write that began before the first stamp shows as a writer, and one that
   // begins after it shows in the second stamp.
   now = Clock.now()
@@ -127,9 +158,8 @@ fn read_file(top: io.Folder, path: NotePath, indexed: Fingerprint?) -> Version {
   if current_stamp(file) != stamp { fail Refusal.changing }
 
   contents = start + rest
-  has_only_grown = indexed is some(earlier) and earlier.is_start_of(contents)
-  if refusal(has_only_grown, writer, age_of(stamp, now)) is some(why) { fail why }
-  Version { stamp, fingerprint: fingerprint_of(contents), text: contents.utf8_lossy() }
+  whole = whole_part(contents, known, writer, age_of(stamp, now))
+  Version { stamp, fingerprint: fingerprint_of(whole), text: whole.utf8_lossy() }
 }
 
 // Returns whether a failure only means that what was at the path is no longer there.
@@ -137,9 +167,8 @@ pub fn is_gone(failure: io.Error) -> Bool {
   failure.reason is :missing | :not_folder | :is_folder | :link | :not_file
 }
 
-// `indexed` is the last version of this file that was indexed, if any.
-pub fn read(top: io.Folder, path: NotePath, indexed: Fingerprint?) -> Version {
-  read_file(top, path, indexed) catch io.Error(e) {
+pub fn read(top: io.Folder, path: NotePath, known: Known) -> Version {
+  read_file(top, path, known) catch io.Error(e) {
     if is_gone(e) { fail Refusal.gone }
     fail Refusal.unreadable(e.reason)
   }

@@ -4,8 +4,14 @@ import tasks
 
 with Fs, Disk, FileInfo, FileControl = FakeDisk.new()
 
-fn text_of(path: NotePath, indexed: Str? = none) -> Text {
-  read(io.Folder.open_to_read("."), path, indexed.map(text => fingerprint_of(text))).text
+fn text_of(path: NotePath, known: Known = :nothing) -> Text {
+  read(io.Folder.open_to_read("."), path, known).text
+}
+
+// Each way of knowing that the note once held `text`.
+fn each_known(text: Str) -> Known {
+  version = fingerprint_of(text)
+  each(Known.earlier(version), :latest(version), :baseline(version))
 }
 
 fn pause(time: Duration) { _ = tasks.sleep(time) }
@@ -18,7 +24,7 @@ test "a saved note is read once the disk's clock has moved on" {
   leave_whole_second()
   io.save("a", "milk")
   expect text_of("a") fails Refusal.changing
-  expect text_of("a", indexed: "milk") == "milk"
+  expect text_of("a", each_known("milk")) == "milk"
   pause(30ms)
   expect text_of("a") == "milk"
 }
@@ -28,26 +34,38 @@ test "a note that's half overwritten is refused until it's closed" {
   io.save("a", "old old")
   file = io.open_to_write("a")
   file.write_at(0, "new")
+  known = each_known("old old")
   pause(100ms)
-  expect text_of("a", indexed: "old old") fails Refusal.changing
+  expect text_of("a", known) fails Refusal.changing
   expect text_of("a") fails Refusal.changing
   pause(1h)
-  expect text_of("a", indexed: "old old") fails Refusal.held_open
+  expect text_of("a", known) fails Refusal.held_open
   expect text_of("a") fails Refusal.held_open
   file.write_at(4, "new")
   file.close()
   pause(30ms)
-  expect text_of("a", indexed: "old old") == "new new"
+  expect text_of("a", known) == "new new"
 }
 
-test "a note that stays open is read if it has only grown" {
+test "a note that stays open is only read past a known version if that's a baseline" {
+  leave_whole_second()
   io.save("a", "one")
   file = io.open_to_write("a")
   file.add(" two")
-  expect text_of("a", indexed: "one") == "one two"
-  pause(3s)
-  expect text_of("a", indexed: "one") == "one two"
-  expect text_of("a", indexed: "") == "one two"
+  is_quiet = each(false, true)
+  if is_quiet { pause(3s) }
+  for start in ["one", ""] {
+    version = fingerprint_of(start)
+    expect text_of("a", :baseline(version)) == "one two"
+    expect text_of("a", :latest(version)) == start
+    if is_quiet {
+      expect text_of("a", :earlier(version)) fails Refusal.held_open
+    } else {
+      expect text_of("a", :earlier(version)) fails Refusal.changing
+    }
+  }
+
+  expect text_of("a", each_known("one two")) == "one two"
 }
 
 test "a file that isn't text has no words, and bad UTF-8 spoils only itself" {

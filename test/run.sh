@@ -85,6 +85,19 @@ printf '\nfourth\n' >&3
 exec 3>&-
 expect_paths 'third fourth' log
 
+# Nor does it pass for grown if it was saved again after it was indexed, even as an empty note.
+for start in 'head\n' ''; do
+  printf "$start" > notes/log
+  settle
+  printf 'eeee\neeee\n' >> notes/log
+  exec 3<> notes/log
+  printf "${start}ffff\n" >&3
+  expect_paths 'ffff eeee' '' 2
+  echo ffff >&3
+  exec 3>&-
+  expect_paths 'ffff ffff' log
+done
+
 # Writing through a link from outside the folder causes no event in it.
 echo inside > outside
 ln outside notes/linked
