@@ -316,3 +316,51 @@ test "an open note doesn't pass for grown if it was saved after it was indexed" 
     expect paths_with("'ffff ffff'") == "a" and paths_with("eeee") == ""
   })
 }
+
+test "a log that stays open is searched as it grows, whatever the watcher is doing" {
+  with_notes(() => {
+    is_new = each(false, true)
+    if not is_new { write_file("notes/log", "start\n") }
+    _ = start_watcher()
+    log = io.open_to_write("notes/log")
+    for number, pause in [0s, 0s, 100ms, 1s, 0s, 2m, 0s] {
+      log.add("entry {number}\n")
+      wait(pause)
+      expect paths_with("'entry {number}'") == "log"
+    }
+
+    wait(5s)
+    expect status() == "watching 3 files, 0 waiting to be indexed\n"
+    log.close()
+  })
+}
+
+test "a log that's never quiet is searched too" {
+  with_notes(() => {
+    sim.set_max_delay(0ms)
+    _ = start_watcher()
+    log = io.open_to_write("notes/log")
+    log.add("started\n")
+    found = tasks.cancel_when(
+      () => {
+        wait(1s)
+        paths_with("started")
+      },
+      () => while tasks.sleep(5ms) is :woke {
+        log.add("more\n") catch _ {}
+      },
+    )
+    expect found == "log"
+  })
+}
+
+test "an open note that hasn't changed is searched after it's moved, with a watcher or without" {
+  with_notes(() => {
+    process = start_watcher()
+    file = io.open_to_write("notes/shopping.txt")
+    if each(false, true) { stop(process) }
+    io.rename("notes/shopping.txt", "notes/list.txt")
+    expect paths_with("eggs") == "list.txt"
+    file.close()
+  })
+}

@@ -248,3 +248,161 @@ test "searches agree with a model at any time, and with a new index in the end" 
       == fresh.shortlist(query).ranking.best_first()
   }
 }
+
+// Saves two more lines in a note that holds "ffff".
+fn save_more() {
+  file = io.open_to_write("notes/a")
+  file.add("eeee\neeee\n")
+  file.close()
+}
+
+// Starts to overwrite those lines, and leaves the note open.
+fn half_overwrite() -> io.File {
+  file = io.open_to_write("notes/a")
+  file.write_at(0, "ffff\nffff\n")
+  file
+}
+
+fn shown_lines(results: search.Results) -> List<Text> {
+  results.hits.flat_map(hit => hit.lines.map(line => copy line.text))
+}
+
+fn skipped_paths(results: search.Results) -> List<Text> {
+  results.skipped.map(skipped => copy skipped.path)
+}
+
+test "a save that the watcher only hears of after it has read the note isn't taken for growth" {
+  var tracker = start_tracker()
+  write("a", "ffff\n")
+  tracker.settle()
+  save_more()
+  file = half_overwrite()
+  _ = tasks.sleep(3s)
+  expect tracker.index_note(io.Folder.open_to_read("notes"), "a") fails Refusal.changing
+  results = tracker.find("ffff eeee")
+  expect results.hits == [] and skipped_paths(results) == ["a"]
+  file.close()
+}
+
+test "a save that comes after the watcher's answer isn't taken for growth" {
+  var tracker = start_tracker()
+  write("a", "ffff\n")
+  tracker.settle()
+  if each(false, true) { file_details.chmod("notes/a", 0o600) }  // Now it's waiting.
+  query = queries.parse(["ffff"]) else panic("the phrase has a word")
+  shortlist = tracker.shortlist(query)
+  save_more()
+  file = half_overwrite()
+  results = search.run(io.Folder.open_to_read("notes"), query, none, () => shortlist)
+  expect results.skipped == [] and shown_lines(results) == ["ffff"]
+  file.close()
+}
+
+type Blindness = old_link | new_link | removed_link | new_folder
+
+test "a save that no event reports isn't taken for growth" {
+  var tracker = start_tracker()
+  write("a", "ffff\n")
+  blindness = each(Blindness.all)
+  if blindness is :old_link { file_details.make_hard_link("notes/a", "outside") }
+  tracker.settle()
+  match blindness {
+    :old_link => {}
+    :new_link => file_details.make_hard_link("notes/a", "outside")
+    :removed_link => {
+      file_details.make_hard_link("notes/a", "outside")
+      tracker.changes.touch("")
+      tracker.refresh()
+      io.remove("outside")
+    }
+    :new_folder => {
+      io.rename("notes", "old")
+      io.make_folders("notes")
+      write("a", "ffff\n")
+    }
+  }
+
+  // The fake disk reports more than Linux would, so its events are thrown away.
+  save_more()
+  while tasks.limit_waits(1s, () => tracker.changes.wait()) is :ok(_) {}
+  file = half_overwrite()
+  _ = tasks.sleep(3s)
+  if blindness is :old_link {
+    expect tracker.index_note(io.Folder.open_to_read("notes"), "a") fails Refusal.held_open
+  }
+
+  results = tracker.find("ffff eeee")
+  expect results.hits == [] and skipped_paths(results) == ["a"]
+  file.close()
+}
+
+test "text that's being written over a file which wasn't text isn't taken for growth" {
+  var tracker = start_tracker()
+  write("a", "\u{0}\u{0}\u{0}\u{0} eeee")
+  tracker.settle()
+  if each(false, true) { tracker = start_tracker(tracker.index) }
+  file = io.open_to_write("notes/a")
+  file.write_at(0, "ffff")
+  results = tracker.find("ffff eeee")
+  expect results.hits == [] and skipped_paths(results) == ["a"]
+  file.close()
+}
+
+// What one program after another does to a note, a line at a time, and what the watcher does.
+type WriterStep = append | overwrite | truncate | write_line | close | refresh | index | restart
+type WriterSteps = List<WriterStep> where it.size <= 24
+
+// The note's lines, where its writer is in them, and how many times it has been opened. Every save
+// starts with the same line, and has its own number on the others.
+data Draft { lines: List<Text> = [], next_line: Size = 0, save: Size = 0 }
+
+fn Draft.write_line(edit self, file: io.File) {
+  line: Text = if @next_line == 0 { "tea 00" } else { "tea {@save.zero_pad(2)}" }
+  file.write_at(@next_line * (line.size + 1), "{line}\n")
+  if @next_line == @lines.size { @lines.push(line) } else { @lines[@next_line] = line }
+  @next_line += 1
+}
+
+test "whatever its writers do, a note is shown whole or is named" (steps: WriterSteps) {
+  set_time_limit(120s)
+  sim.set_max_delay(0ms)
+  var tracker = start_tracker(), draft = Draft {}
+  var writer: io.File? = none
+  for step in steps {
+    match step {
+      :append | :overwrite | :truncate => {
+        writer = none
+        file = io.open_to_write("notes/a", durable: false)
+        if step is :truncate {
+          file.resize(0)
+          draft.lines = []
+        }
+
+        draft.save += 1
+        draft.next_line = if step is :append { draft.lines.size } else { 0 }
+        for _ in 0..2 { draft.write_line(file) }
+        writer = file
+      }
+      :write_line => if writer is some(file) { draft.write_line(file) }
+      :close => writer = none
+      :refresh => tracker.refresh()
+      :index => {
+        _ = tasks.sleep(30ms)
+        tracker.index_note(io.Folder.open_to_read("notes"), "a") catch Refusal(_) {}
+      }
+      :restart => tracker = start_tracker(tracker.index)
+    }
+
+    // A search moves the baseline on, so it mustn't follow every step.
+    if Sim.below(3) != 0 { continue }
+    results = tracker.find("tea")
+    if writer is none {
+      expect results.skipped == [] and shown_lines(results) == draft.lines
+    } else if results.skipped == [] {
+      // No line is left over from the save that's being overwritten.
+      expect draft.next_line == draft.lines.size and shown_lines(results) == draft.lines
+    } else {
+      expect results.hits == [] and skipped_paths(results) == ["a"]
+    }
+  }
+}
