@@ -28,14 +28,33 @@ pub fn parse(terms: [Text]) -> Query? {
   Query { phrases }
 }
 
-spec fn occurs_at(text: [Word], phrase: [Text], start: Int) -> Bool {
+pub spec fn occurs_at(text: [Word], phrase: [Text], start: Int) -> Bool {
   0 <= start
     and start + phrase.size <= text.size
     and every offset in 0..phrase.size { text[start + offset].key == phrase[offset] }
 }
 
-spec fn occurs(text: [Word], phrase: [Text]) -> Bool {
+pub spec fn occurs(text: [Word], phrase: [Text]) -> Bool {
   any start in 0..text.size { occurs_at(text, phrase, start) }
+}
+
+pub spec fn occurrences(text: [Word], phrase: [Text]) -> Int {
+  range_list(0, text.size).count(start => occurs_at(text, phrase, start))
+}
+
+// Whether `tally` is the right one for this text, however it was worked out.
+pub spec fn Query.is_tallied(self, text: [Word], tally: Tally) -> Bool {
+  tally.word_count == text.size
+    and tally.counts.size == @phrases.size
+    and every at, phrase in @phrases { tally.counts[at] == occurrences(text, phrase) }
+}
+
+// Whether a word of one of the phrase's matches is on the line with this index.
+spec fn is_on_line(text: [Word], phrase: [Text], line: Int) -> Bool {
+  any start in 0..text.size {
+    occurs_at(text, phrase, start)
+      and any word in text[start..start + phrase.size] { word.line == line }
+  }
 }
 
 fn is_at(text: [Word], phrase: Phrase, start: Size) -> Bool {
@@ -52,6 +71,11 @@ fn is_at(text: [Word], phrase: Phrase, start: Size) -> Bool {
 // Returns each position at which the phrase starts.
 fn starts_of(text: [Word], phrase: Phrase) -> List<Size> {
   claim every start in result { occurs_at(text, phrase, start) }
+  claim every start in 0..text.size {
+    if occurs_at(text, phrase, start) { result.has(start) }
+  }
+
+  claim result.size == occurrences(text, phrase)
   claim result.is_empty() == not occurs(text, phrase)
 
   var starts = List<Size>()
@@ -63,11 +87,37 @@ fn starts_of(text: [Word], phrase: Phrase) -> List<Size> {
 }
 
 pub fn Query.tally(self, text: Str) -> Tally {
+  claim @is_tallied(words.split(text), result)
+
   found = words.split(text)
   Tally { counts: @phrases.map(phrase => starts_of(found, phrase).size), word_count: found.size }
 }
 
 pub fn Tally.is_match(self) -> Bool { @counts.all(count => count > 0) }
+
+// Returns the index of each line that the phrase is on, or none if the text lacks it.
+fn lines_with(text: [Word], phrase: Phrase) -> Set<Size>? {
+  claim (result is not none) == occurs(text, phrase)
+  claim if result is some(lines) {
+    lines.size > 0 and every line: Size { lines.has(line) == is_on_line(text, phrase, line) }
+  }
+
+  starts = starts_of(text, phrase)
+  if starts.is_empty() { return none }
+
+  var lines = Set<Size>()
+  for done, start in starts {
+    invariant done == 0 or lines.size > 0
+    invariant every line in lines { is_on_line(text, phrase, line) }
+    invariant every earlier in starts[..done] {
+      every word in text[earlier..earlier + phrase.size] { lines.has(word.line) }
+    }
+
+    for word in text[start..start + phrase.size] { _ = lines.add(word.line) }
+  }
+
+  lines
+}
 
 // Returns the lines that have a word of a match on them, or none if the text lacks a phrase.
 pub fn Query.matching_lines(self, text: Str) -> List<Line>? {
@@ -77,14 +127,27 @@ pub fn Query.matching_lines(self, text: Str) -> List<Line>? {
     every line in shown { text.lines().get(line.number - 1) == line.text }
   }
 
+  // The lines are exactly those that a match is on, each once and in order.
+  claim if result is some(shown) {
+    every index: Size {
+      (any line in shown { line.number == index + 1 })
+        == any phrase in @phrases { is_on_line(words.split(text), phrase, index) }
+    }
+  }
+
+  claim if result is some(shown) {
+    shown.size > 0 and every at in 1..shown.size { shown[at - 1].number < shown[at].number }
+  }
+
   found = words.split(text)
   var matching = Set<Size>()
-  for phrase in @phrases {
-    starts = starts_of(found, phrase)
-    if starts.is_empty() { return none }
-    for start in starts {
-      for word in found[start..start + phrase.size] { _ = matching.add(word.line) }
+  for done, phrase in @phrases {
+    invariant done == 0 or matching.size > 0
+    invariant every index: Size {
+      matching.has(index) == any earlier in @phrases[..done] { is_on_line(found, earlier, index) }
     }
+
+    matching.add_all(try lines_with(found, phrase))
   }
 
   lines = text.lines()

@@ -23,3 +23,13 @@ test "a line break splits any text into the words of its two sides" (first: Text
   joined = split("{first}\n{second}").map(word => word.key)
   expect joined == split(first).map(word => word.key) + split(second).map(word => word.key)
 }
+
+test "each line of a text has the words that are said to be on it" (parts: List<Text>) {
+  text = parts.join(each("\n", "\r\n", "\r", " "))
+  var expected = List<Word>()
+  for line, line_text in text.lines() {
+    expected += split(line_text).map(word => Word { key: word.key, line })
+  }
+
+  expect split(text) == expected
+}
