@@ -9,20 +9,84 @@ const backup_endings: List<Text> = [
   "___jb_bak___", "___jb_old___", "___jb_tmp___",
 ]
 
+// README.md's list of endings, for a name in lowercase. It's kept apart from the code's own list,
+// so that a slip in either one shows.
+spec fn has_listed_ending(name: [u8]) -> Bool {
+  (name.size >= 4
+      and name[..name.size - 1].ends_with(".sw")
+      and name[name.size - 1] is 'a'..='p' | 'x')
+    or name.ends_with(".swpx")
+    or name.ends_with(".swap")
+    or name.ends_with(".kate-swp")
+    or name.ends_with(".bak")
+    or name.ends_with(".bkp")
+    or name.ends_with(".backup")
+    or name.ends_with(".orig")
+    or name.ends_with(".save")
+    or name.ends_with(".autosave")
+    or name.ends_with(".tmp")
+    or name.ends_with("___jb_tmp___")
+    or name.ends_with("___jb_old___")
+    or name.ends_with("___jb_bak___")
+}
+
+// Whether the name ends in a dot at `dot`, and then a number.
+spec fn is_numbered_at(name: [u8], dot: Int) -> Bool {
+  0 <= dot < name.size - 1
+    and name[dot] == '.'
+    and every at in dot + 1..name.size { '0' <= name[at] <= '9' }
+}
+
+// The names that README.md says are left out.
+spec fn is_listed(name: [u8]) -> Bool {
+  name.size == 0
+    or name.starts_with(".")
+    or name.ends_with("~")
+    or (name.starts_with("#") and name.ends_with("#"))
+    or has_listed_ending(name.lower_ascii())
+    or any dot in 0..name.size {
+      is_numbered_at(name, dot) and has_listed_ending(name[..dot].lower_ascii())
+    }
+}
+
 // Vim counts down from .swp to .swa, and tries a folder out with .swx and .swpx.
 fn is_vim_swap(name: Str) -> Bool {
+  claim result
+    == (name.ends_with(".swpx")
+      or (name.size >= 4
+        and name.bytes[..name.size - 1].ends_with(".sw")
+        and name[name.size - 1] is 'a'..='p' | 'x'))
+
   (_, some(extension)) = name.cut_last('.') else return false
   extension.bytes is ['s', 'w', 'a'..='p' | 'x'] or extension == "swpx"
 }
 
+fn has_backup_ending(lower: Str) -> Bool {
+  claim result == has_listed_ending(lower)
+
+  is_vim_swap(lower) or backup_endings.any(ending => lower.ends_with(ending))
+}
+
 // Nano and some others number their copies, as in plan.txt.save.2.
 fn without_copy_number(name: Str) -> Str {
+  claim every dot in 0..name.size {
+    if is_numbered_at(name, dot) { result == name.bytes[..dot] }
+  }
+
+  claim result == name or is_numbered_at(name, result.size)
+
   (stem, some(extension)) = name.cut_last('.') else return name
-  if extension.bytes.all(byte => byte.is_digit()) { stem } else { name }
+  if not extension.is_empty() and extension.bytes.all(byte => byte.is_digit()) {
+    stem
+  } else {
+    name
+  }
 }
 
 // Hidden names cover most editors' working files, and folders such as .git and .trash.
 fn is_left_out(name: Str) -> Bool {
+  claim result == is_listed(name)
+
   // The files that Vim and Emacs make by default.
   claim if name.starts_with(".") or name.ends_with("~") { result }
   claim if name.starts_with("#") and name.ends_with("#") { result }
@@ -30,17 +94,40 @@ fn is_left_out(name: Str) -> Bool {
   if name.is_empty() or name.starts_with(".") or name.ends_with("~") { return true }
   if name.starts_with("#") and name.ends_with("#") { return true }
 
-  lower = without_copy_number(name).lower_ascii()
-  is_vim_swap(lower) or backup_endings.any(ending => lower.ends_with(ending))
+  has_backup_ending(without_copy_number(name).lower_ascii())
+}
+
+proof fn hidden_part(path: [u8]) {
+  claim if path.contains("/.") {
+    any name in path.parts('/') { name.starts_with(".") }
+  }
+
+  if path.find_bytes("/.") is some(at) {
+    prove path == path[..at] + ['/'] + path[at + 1..]
+    parts_join(path[..at], '/', path[at + 1..])
+    prove path[at + 1..].parts('/')[0].starts_with(".")
+    prove path.parts('/')[path[..at].parts('/').size].starts_with(".")
+  }
 }
 
 // A folder that's left out takes everything below it along.
 pub fn is_searched(path: Str) -> Bool {
+  claim result == every name in path.split('/') { not is_listed(name) }
   claim if result {
     not path.ends_with("~") and not path.starts_with(".") and not path.contains("/.")
   }
 
+  // Without this, the proof takes a long search.
+  proof hidden_part(path)
   path.split('/').all(name => not is_left_out(name))
+}
+
+// Whatever the list says, no .txt or .md file is lost unless it's hidden.
+pub proof fn ordinary_notes_are_searched(name: Str) {
+  require not name.has('/') and not name.starts_with(".")
+  require name.ends_with(".txt") or name.ends_with(".md")
+
+  claim is_searched(name)
 }
 
 pub fn join(folder: Str, name: Str) -> Text {

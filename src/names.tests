@@ -35,6 +35,7 @@ test "names that only resemble them are notes" {
       "~plan.txt",
       "plan.swift",
       "plan.bak.txt",
+      "plan.bak.",
       "2027.01.06",
       "swp",
       "a b/é.md",
