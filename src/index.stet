@@ -94,9 +94,9 @@ pub fn Index.put(edit self, path: NotePath, version: Version) {
 
   var indexed = @notes.get(path)?.indexed
   if indexed?.fingerprint != version.fingerprint {
-    keys = words.split(version.text).map(word => word.key)
-    id = @postings.add(keys)
-    indexed = Indexed { version: id, fingerprint: version.fingerprint, word_count: keys.size }
+    text = words.split(version.text)
+    id = @postings.add(text)
+    indexed = Indexed { version: id, fingerprint: version.fingerprint, word_count: text.size }
   }
 
   @notes[path] = Note { stamp: version.stamp, indexed, is_current: true }

@@ -3,6 +3,8 @@ type Letters = List<Letter> where it.size > 0
 
 fn keys_of(letters: [Letter]) -> List<Text> { letters.map(letter => copy letter.name) }
 
+fn text_of(letters: [Letter]) -> List<Word> { keys_of(letters).map(key => Word { key, line: 0 }) }
+
 fn plain_count(text: [Letter], phrase: [Letter]) -> Size {
   var count = 0
   for start in 0..text.size {
@@ -14,8 +16,8 @@ fn plain_count(text: [Letter], phrase: [Letter]) -> Size {
 
 test "a phrase doesn't run from one version into another" {
   var postings = Postings.new()
-  _ = postings.add(["oat", "tea"])
-  _ = postings.add(["soy", "milk"])
+  _ = postings.add(words.split("oat tea"))
+  _ = postings.add(words.split("soy milk"))
   expect postings.counts(["oat", "milk"]) == [0, 0]
   expect postings.counts(["tea", "soy"]) == [0, 0]
   expect postings.counts(["soy", "milk"]) == [0, 1]
@@ -28,9 +30,9 @@ test "counts agree with a plain search, before and after versions are dropped" (
   var postings = Postings.new(), fresh = Postings.new(), live = Set<VersionId>()
   var expected_numbers = List<VersionId?>()
   for (text, is_live) in texts {
-    version = postings.add(keys_of(text))
+    version = postings.add(text_of(text))
     if is_live { _ = live.add(version) }
-    expected_numbers.push(if is_live { fresh.add(keys_of(text)) } else { none })
+    expected_numbers.push(if is_live { fresh.add(text_of(text)) } else { none })
   }
 
   for size in 1..=phrase.size {

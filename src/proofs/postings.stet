@@ -1,0 +1,72 @@
+// Lemmas about sorted places.
+part of postings
+
+proof fn pairs_are_in_order(places: [Place]) {
+  require is_in_order(places)
+
+  claim every later in 0..places.size {
+    every earlier in 0..later { comes_before(places[earlier], places[later]) }
+  }
+}
+
+// Each of a version's positions is in the list at most once.
+proof fn counts_positions(places: [Place], version: Int, end: Int) {
+  require is_in_order(places) and end >= 0
+
+  claim places.count(place => place.version == version and place.position < end)
+    == range_list(0, end).count(position => has_place(places, version, position))
+
+  if end > 0 {
+    counts_positions(places, version, end - 1)
+    counts_one(places, version, end - 1)
+  }
+}
+
+proof fn counts_one(places: [Place], version: Int, position: Int) {
+  require is_in_order(places)
+
+  claim places.count(place => place.version == version and place.position < position + 1)
+    == places.count(place => place.version == version and place.position < position)
+      + Int(has_place(places, version, position))
+
+  pairs_are_in_order(places)
+  if places.size > 0 { counts_one(places[..places.size - 1], version, position) }
+}
+
+proof fn counts_occurrences(
+  postings: Postings,
+  starts: [Place],
+  phrase: Phrase,
+  version: VersionId,
+  text: [Word],
+) {
+  require is_in_order(starts) and postings.holds(version, text)
+  require every start: Int {
+    has_place(starts, version, start) == postings.has_phrase(phrase, version, start)
+  }
+
+  claim starts.count(place => place.version == version) == queries.occurrences(text, phrase)
+
+  prove every start: Int {
+    postings.has_phrase(phrase, version, start) == queries.occurs_at(text, phrase, start)
+  }
+
+  prove every place in starts {
+    if place.version == version { place.position < text.size }
+  } by {
+    prove has_place(starts, version, place.position)
+    prove queries.occurs_at(text, phrase, place.position)
+  }
+
+  counts_positions(starts, version, text.size)
+  count_same(
+    range_list(0, text.size),
+    at => has_place(starts, version, at),
+    at => queries.occurs_at(text, phrase, at),
+  )
+  count_same(
+    starts,
+    place => place.version == version,
+    place => place.version == version and place.position < text.size,
+  )
+}
