@@ -5,10 +5,10 @@ import ./listings { Skipped }
 import ./names { NotePath }
 import ./postings { Postings, VersionId }
 import ./queries { Query, Tally }
-import ./ranking { Ranking }
+import ./ranking { Candidate, Ranking }
 import ./search { Shortlist, Unindexed }
 import ./versions { Fingerprint, Identity, Stamp, Version }
-import ./words
+import ./words { Word }
 
 data Indexed { version: VersionId, fingerprint: Fingerprint, word_count: Size }
 
@@ -17,10 +17,38 @@ data Indexed { version: VersionId, fingerprint: Fingerprint, word_count: Size }
 data Note { stamp: Stamp, indexed: Indexed? = none, is_current: Bool = false }
 
 pub type Index { notes: Map<NotePath, Note> = Map(), postings: Postings = Postings.new() }
+  claim every _, note in @notes {
+    if note.indexed is some(indexed) {
+      indexed.version < @postings.version_count
+    } else {
+      not note.is_current
+    }
+  }
 
 pub Index is Bytes
 
-pub fn Index.new() -> Index { Index {} }
+// The words of each version that there has ever been. Only claims have such a thing.
+type Texts = Map<Fingerprint, List<Word>>
+
+// Whether each note's entries are exactly the words of the version that it's said to be. This is
+// true of a new index, and every method keeps it true.
+spec fn Index.agrees_with(self, texts: Texts) -> Bool {
+  every _, note in @notes {
+    if note.indexed is some(indexed) { has_words(@postings, indexed, texts) }
+  }
+}
+
+spec fn has_words(postings: Postings, indexed: Indexed, texts: Texts) -> Bool {
+  texts.get(indexed.fingerprint) is some(text)
+    and indexed.word_count == text.size
+    and postings.holds(indexed.version, text)
+}
+
+pub fn Index.new() -> Index {
+  claim every texts: Texts { result.agrees_with(texts) }
+
+  Index {}
+}
 
 // What's known of a file that has this stamp now.
 fn note_for(stamp: Stamp, earlier: Note?) -> Note {
@@ -41,31 +69,81 @@ pub fn Index.reconcile(edit self, tops: Set<Text>, found: Map<NotePath, Stamp>) 
   // No word or position is touched.
   claim identical(@postings, old @postings)
 
-  // Every file that was found is in the index, under its stamp.
-  claim every path, stamp in found { @notes.get(path)?.stamp == stamp }
-  claim if result {
-    every path, _ in @notes { found.has(path) or not names.is_within(path, tops) }
+  claim every texts: Texts {
+    if (old self).agrees_with(texts) { @agrees_with(texts) }
   }
 
-  var earlier = Map<Identity, Note>(), earlier_count = 0
+  // Every file that was found is in the index, under its stamp. The others that were at or below
+  // `tops` are gone, and the rest are as they were.
+  claim every path, stamp in found { @notes.get(path)?.stamp == stamp }
+  claim every path: NotePath {
+    found.has(path)
+      or @notes.get(path) == if names.is_within(path, tops) { none } else { (old @notes).get(path) }
+  }
+
+  // The index only answers for a file that has the stamp which it was indexed under.
+  claim every _, note in @notes {
+    not note.is_current or any _, before in old @notes { before == note }
+  }
+
+  // A file that was moved from one of `tops` still has its entries.
+  claim every from, before in old @notes {
+    every to, stamp in found {
+      if names.is_within(from, tops) and stamp.identity == before.stamp.identity {
+        any _, same in old @notes {
+          same.stamp.identity == stamp.identity and @notes.get(to)?.indexed == same.indexed
+        }
+      }
+    }
+  }
+
+  var earlier = Map<Identity, Note>(), has_gone = false
   for path, note in @notes {
+    invariant has_gone or every seen, _ in @notes {
+      _rest.has(seen) or found.has(seen) or not names.is_within(seen, tops)
+    }
+
+    invariant every identity, kept in earlier {
+      kept.stamp.identity == identity and any _, before in @notes { before == kept }
+    }
+
+    invariant every seen, before in @notes {
+      _rest.has(seen) or not names.is_within(seen, tops) or earlier.has(before.stamp.identity)
+    }
+
     if not names.is_within(path, tops) { continue }
     earlier[note.stamp.identity] = note
-    earlier_count += 1
+    if not found.has(path) { has_gone = true }
   }
 
-  if earlier_count == found.size and found.all((path, stamp) => @notes.get(path)?.stamp == stamp) {
-    return false
-  }
+  if not has_gone and found.all((path, stamp) => @notes.get(path)?.stamp == stamp) { return false }
 
   @notes.retain((path, _) => not names.is_within(path, tops))
   for path, stamp in found { @notes[path] = note_for(stamp, earlier.get(stamp.identity)) }
+  prove every path, stamp in found {
+    @notes.get(path) == note_for(stamp, earlier.get(stamp.identity))
+  }
+
+  prove every path, note in @notes { found.has(path) or (old @notes).get(path) == note }
+  prove every _, note in @notes {
+    note.indexed is none or any _, before in old @notes { before.indexed == note.indexed }
+  }
+
   true
 }
 
 // Has a note read again even if its stamp stays the same, as it may after a write through a
 // mapping.
 pub fn Index.distrust(edit self, path: NotePath) {
+  claim @current_fingerprint(path) is none
+  claim every other: NotePath {
+    other == path or @notes.get(other) == (old @notes).get(other)
+  }
+
+  claim every texts: Texts {
+    if (old self).agrees_with(texts) { @agrees_with(texts) }
+  }
+
   if edit @notes.get(path) is some(note) { note.is_current = false }
 }
 
@@ -84,6 +162,14 @@ pub fn Index.last_fingerprint(self, path: NotePath) -> Fingerprint? {
 // Makes `version` the note's only one. If its contents are indexed already, they're left alone.
 pub fn Index.put(edit self, path: NotePath, version: Version) {
   claim @last_fingerprint(path) == version.fingerprint
+  claim @current_fingerprint(path) == version.fingerprint and @stamp(path) == version.stamp
+  claim every texts: Texts {
+    if (old self).agrees_with(texts)
+        and texts.get(version.fingerprint) == words.split(version.text) {
+      @agrees_with(texts)
+    }
+  }
+
   claim if (old self).last_fingerprint(path) == version.fingerprint {
     identical(@postings, old @postings)
   }
@@ -108,6 +194,24 @@ pub fn Index.waiting(self) -> List<NotePath> {
   @notes.filter_map((path, note) => if note.is_current { none } else { copy path })
 }
 
+// Whether the candidate's version matches, and has the tally that reading it would give.
+spec fn is_right(candidate: Candidate, query: Query, texts: Texts) -> Bool {
+  texts.get(candidate.fingerprint) is some(text)
+    and query.matches(text)
+    and query.is_tallied(text, candidate.tally)
+}
+
+spec fn Note.is_current_as(self, fingerprint: Fingerprint) -> Bool {
+  @is_current and @indexed is some(indexed) and indexed.fingerprint == fingerprint
+}
+
+spec fn Note.matches(self, query: Query, texts: Texts) -> Bool {
+  @is_current
+    and @indexed is some(indexed)
+    and texts.get(indexed.fingerprint) is some(text)
+    and query.matches(text)
+}
+
 // Ranks the current notes from the postings, and leaves the others to be read.
 pub fn Index.shortlist(self, query: Query, take skipped: List<Skipped>) -> Shortlist {
   // No waiting note is passed over.
@@ -115,15 +219,48 @@ pub fn Index.shortlist(self, query: Query, take skipped: List<Skipped>) -> Short
     note.is_current or any listed in result.unindexed { listed.path == path }
   }
 
+  // The candidates are exactly the current notes that match.
+  claim every texts: Texts {
+    if @agrees_with(texts) {
+      every path, note in @notes {
+        if note.matches(query, texts) {
+          any candidate in result.ranking.candidates { candidate.path == path }
+        }
+      }
+    }
+  }
+
+  claim every candidate in result.ranking.candidates {
+    @notes.get(candidate.path) is some(note) and note.is_current_as(candidate.fingerprint)
+  }
+
+  claim every texts: Texts {
+    if @agrees_with(texts) {
+      every candidate in result.ranking.candidates { is_right(candidate, query, texts) }
+    }
+  }
+
+  claim result.skipped == skipped
+
   counts = query.phrases.map(phrase => @postings.counts(phrase))
   var ranked = Ranking.new(query), unindexed = List<Unindexed>()
   for path, note in @notes {
     if note.is_current and note.indexed is some(indexed) {
-      note_counts = counts.map(by_version => by_version[indexed.version])
-      ranked.add(path, indexed.fingerprint, Tally {
-        counts: note_counts,
+      tally = Tally {
+        counts: counts.map(by_version => by_version[indexed.version]),
         word_count: indexed.word_count,
-      })
+      }
+
+      prove every text: List<Word> {
+        if indexed.word_count == text.size and @postings.holds(indexed.version, text) {
+          query.is_tallied(text, tally)
+            and query.matches(text) == (tally.word_count > 0 and tally.is_match())
+        }
+      } by {
+        queries.tally_decides(query, text, tally)
+      }
+
+      ranked.add(path, indexed.fingerprint, tally)
     } else {
       unindexed.push(Unindexed { path, indexed: note.indexed?.fingerprint })
     }
@@ -132,8 +269,51 @@ pub fn Index.shortlist(self, query: Query, take skipped: List<Skipped>) -> Short
   Shortlist { ranking: ranked, unindexed, skipped }
 }
 
+// However two indexes came about, they propose the same notes with the same tallies, once they're
+// current for the same versions. One of them may be a new index.
+pub proof fn history_is_ignored(first: Index, second: Index, texts: Texts, query: Query) {
+  require first.agrees_with(texts) and second.agrees_with(texts)
+  require every path: NotePath {
+    first.current_fingerprint(path) == second.current_fingerprint(path)
+  }
+
+  claim if first.shortlist(query, []) returns ours and second.shortlist(query, []) returns theirs {
+    every candidate in ours.ranking.candidates { theirs.ranking.candidates.has(candidate) }
+  }
+
+  if first.shortlist(query, []) returns ours and second.shortlist(query, []) returns theirs {
+    prove every candidate in ours.ranking.candidates {
+      theirs.ranking.candidates.has(candidate)
+    } by {
+      prove is_right(candidate, query, texts)
+      prove first.current_fingerprint(candidate.path) == candidate.fingerprint
+      prove second.notes.get(candidate.path) is some(note)
+        and note.matches(query, texts)
+        and note.is_current_as(candidate.fingerprint)
+      prove any other in theirs.ranking.candidates { other.path == candidate.path }
+      if theirs.ranking.candidates.first_where(other => other.path == candidate.path)
+          is some(other) {
+        prove other.fingerprint == candidate.fingerprint and is_right(other, query, texts)
+        prove other.tally.counts == candidate.tally.counts
+        prove other == candidate
+      }
+    }
+  }
+}
+
 // Frees the entries of versions that no note has any more.
 pub fn Index.compact(edit self) {
+  // Each note is left its own words, and nothing else about it changes.
+  claim every texts: Texts {
+    if (old self).agrees_with(texts) { @agrees_with(texts) }
+  }
+
+  claim every path: NotePath {
+    @stamp(path) == (old self).stamp(path)
+      and @last_fingerprint(path) == (old self).last_fingerprint(path)
+      and @current_fingerprint(path) == (old self).current_fingerprint(path)
+  }
+
   live = Set.of(@notes.filter_map((_, note) => note.indexed?.version))
   renumbered = @postings.keep_only(live)
   for _, edit note in @notes {

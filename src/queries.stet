@@ -42,6 +42,10 @@ pub spec fn occurrences(text: [Word], phrase: [Text]) -> Int {
   range_list(0, text.size).count(start => occurs_at(text, phrase, start))
 }
 
+pub spec fn Query.matches(self, text: [Word]) -> Bool {
+  every phrase in @phrases { occurs(text, phrase) }
+}
+
 // Whether `tally` is the right one for this text, however it was worked out.
 pub spec fn Query.is_tallied(self, text: [Word], tally: Tally) -> Bool {
   tally.word_count == text.size
@@ -91,6 +95,17 @@ pub fn Query.tally(self, text: Str) -> Tally {
 
   found = words.split(text)
   Tally { counts: @phrases.map(phrase => starts_of(found, phrase).size), word_count: found.size }
+}
+
+// A right tally shows whether the text matches.
+pub proof fn tally_decides(query: Query, text: [Word], tally: Tally) {
+  require query.is_tallied(text, tally)
+
+  claim query.matches(text) == (tally.word_count > 0 and tally.is_match())
+
+  prove every at, phrase in query.phrases { (tally.counts[at] > 0) == occurs(text, phrase) } by {
+    count_range(range_list(0, text.size), start => occurs_at(text, phrase, start))
+  }
 }
 
 pub fn Tally.is_match(self) -> Bool { @counts.all(count => count > 0) }

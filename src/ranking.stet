@@ -14,7 +14,7 @@ pub data Candidate { path: NotePath, fingerprint: Fingerprint, tally: Tally }
 // What has been learned of a folder for one query. Notes may be added in any order, whether they
 // come from the index or from the disk.
 pub type Ranking {
-  candidates: List<Candidate> = [],
+  pub readonly candidates: List<Candidate> = [],
   note_count: Size = 0,
   word_count: Size = 0,
   notes_with_phrase: List<Size>,
@@ -28,6 +28,13 @@ pub fn Ranking.new(query: Query) -> Ranking {
 
 pub fn Ranking.add(edit self, path: NotePath, fingerprint: Fingerprint, take tally: Tally) {
   require tally.counts.size == @notes_with_phrase.size
+
+  claim @candidates
+    == if tally.word_count > 0 and tally.is_match() {
+      old @candidates + [Candidate { path, fingerprint, tally }]
+    } else {
+      old @candidates
+    }
 
   // Pictures and other attachments mustn't make the average note look short.
   if tally.word_count == 0 { return }
@@ -55,5 +62,8 @@ fn Ranking.score(self, tally: Tally) -> F64 {
 
 // Ties go by path.
 pub fn Ranking.best_first(self) -> List<Candidate> {
+  // No match is lost or repeated.
+  claim is_permutation(result, @candidates)
+
   @candidates.sorted_by(candidate => (-@score(candidate.tally), candidate.path[..]))
 }
