@@ -99,6 +99,20 @@ pub fn Changes.record(edit self, outcome: Watch.read) {
 }
 
 fn Changes.record_event(edit self, event: unix.Change) {
+  // No event about a note is passed over, and any but a write or a chmod ends its baseline.
+  claim if (old @folders).get(event.id) is some(folder)
+      and event.name.size > 0
+      and event.kind is not :events_lost {
+    path = names.join(folder, system.decode_file_name(event.name))
+    if names.is_searched(path) {
+      @touched.has(path) and (event.kind is :written | :metadata_changed or @baseline(path) is none)
+    }
+  }
+
+  claim if event.kind is :events_lost { @touched.has("") and @untracked.has("") }
+  claim @touched.has_all(old @touched)
+  claim every path, baseline in @baselines { (old @baselines).get(path) == baseline }
+
   if event.kind is :events_lost { return @lose_track("") }
 
   folder = copy (@folders.get(event.id) else return)

@@ -41,6 +41,10 @@ fn printable(text: Str) -> Text {
 }
 
 fn show(results: Results) -> u8 {
+  // A search that skipped a note never passes for a complete one.
+  claim result == if results.skipped.size > 0 { 2 } else if results.hits.size == 0 { 1 } else { 0 }
+  claim io.print_error.calls.size == results.skipped.size
+
   for hit in results.hits {
     Console.print(printable(hit.path))
     for line in hit.lines { Console.print("  {line.number}: {printable(line.text)}") }

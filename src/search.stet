@@ -8,6 +8,7 @@ import ./names { NotePath }
 import ./queries { Line, Query }
 import ./ranking { Ranking }
 import ./versions { Fingerprint, Known, Refusal, Version }
+import ./words
 
 const patience = 3s  // How long a search waits, in all, for saves that are under way.
 const retry_delay = 10ms
@@ -45,11 +46,29 @@ fn Attempt.read_patiently(edit self, top: io.Folder, path: NotePath, known: Know
 
 // Returns none if the note has to be skipped.
 fn Attempt.read(edit self, top: io.Folder, path: NotePath, known: Known) -> Version? {
+  claim if result is none {
+    @skipped.size == (old @skipped).size + 1
+      and (old @skipped).is_prefix_of(@skipped)
+      and @skipped[@skipped.size - 1].path == path
+  } else {
+    @skipped == old @skipped
+  }
+
   @read_patiently(top, path, known) catch why {
     if why is :gone { @has_lost_note = true }
     @skipped.push(Skipped { path, reason: "{why}" })
     none
   }
+}
+
+spec fn is_ruled_out(query: Query, path: NotePath) -> Bool {
+  any Attempt.read(_, _, read_path, _) returned version {
+    read_path == path and not (version is some(whole) and query.matches(words.split(whole.text)))
+  }
+}
+
+spec fn is_settled(query: Query, path: NotePath, hits: [Hit]) -> Bool {
+  (any hit in hits { hit.path == path }) or is_ruled_out(query, path)
 }
 
 fn Attempt.find_hits(
@@ -64,14 +83,53 @@ fn Attempt.find_hits(
     last Attempt.read(_, _, _, _) returned some(latest) and latest.text == text
   }
 
+  // Every waiting note is read, and a note that couldn't be read is named.
+  claim every note in shortlist.unindexed { Attempt.read(path: note.path) called }
+  claim every Attempt.read(_, _, path, _) returned version {
+    version is not none or any named in @skipped { named.path == path }
+  }
+
+  claim (old @skipped).is_prefix_of(@skipped)
+
+  // Only a note that was read, and has every term, is a hit.
+  claim every hit in result {
+    any Attempt.read(_, _, path, _) returned some(version) {
+      path == hit.path and query.matching_lines(version.text) == hit.lines
+    }
+  }
+
+  // Unless there's a limit, a note that's waiting or proposed is only left out if a read of it
+  // failed or lacked a term.
+  claim if limit is none {
+    every note in shortlist.unindexed { is_settled(query, note.path, result) }
+  }
+
+  claim if limit is none {
+    every candidate in shortlist.ranking.candidates { is_settled(query, candidate.path, result) }
+  }
+
   var ranked = copy shortlist.ranking
-  for note in shortlist.unindexed {
+  for done, note in shortlist.unindexed {
+    invariant shortlist.ranking.candidates.is_prefix_of(ranked.candidates)
+    invariant every earlier in shortlist.unindexed[..done] {
+      (any candidate in ranked.candidates { candidate.path == earlier.path })
+        or is_ruled_out(query, earlier.path)
+    }
+
     version = @read(top, note.path, note.known()) else continue
-    ranked.add(note.path, version.fingerprint, query.tally(version.text))
+    tally = query.tally(version.text)
+    proof queries.tally_decides(query, words.split(version.text), tally)
+    ranked.add(note.path, version.fingerprint, tally)
   }
 
   var hits = List<Hit>()
-  for candidate in ranked.best_first() {
+  best_first = ranked.best_first()
+  for done, candidate in best_first {
+    invariant every earlier in best_first[..done] { is_settled(query, earlier.path, hits) }
+    invariant every note in shortlist.unindexed {
+      (any listed in best_first { listed.path == note.path }) or is_ruled_out(query, note.path)
+    }
+
     if hits.size == limit { break }
     version = @read(top, candidate.path, :latest(candidate.fingerprint)) else continue
     lines = query.matching_lines(version.text) else continue
@@ -89,6 +147,14 @@ pub fn run(
   limit: Int?,
   make_shortlist: fn() -> Shortlist,
 ) -> Results {
+  // A search gets no events, so it never takes growth on trust.
+  claim before versions.read(_, _, known) { known is not :baseline(_) } except [make_shortlist]
+  claim if succeeds {
+    last Attempt.find_hits(_, _, _, shortlist, _) returned hits
+      and result.hits == hits
+      and shortlist.skipped.is_prefix_of(result.skipped)
+  }
+
   var attempts = 0
   loop {
     shortlist = make_shortlist()

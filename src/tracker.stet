@@ -134,6 +134,21 @@ pub fn Tracker.refresh(edit self) {
 
 // Reads a note, even an open one if it has only been added to since its baseline.
 fn Tracker.read(edit self, top: io.Folder, path: NotePath) -> Version {
+  // Growth only counts if the baseline has outlasted every event up to the end of the read.
+  claim if succeeds {
+    after versions.read(_, _, known) returned version {
+      if known is :baseline(earlier) and earlier != version.fingerprint {
+        Changes.catch_up(_) returned _
+      }
+    }
+  }
+
+  claim if succeeds
+      and (old @changes).baseline(path) is some(earlier)
+      and earlier != result.fingerprint {
+    @changes.baseline(path) == result.fingerprint
+  }
+
   baseline = @changes.baseline(path)
   version = versions.read(top, path, @known(path))
   @set_baseline(path, version.fingerprint.as_baseline(version.stamp))
@@ -167,6 +182,13 @@ fn Tracker.latest(edit self, top: io.Folder, path: NotePath) -> Fingerprint? {
 
 pub fn Tracker.shortlist(edit self, query: Query) -> Shortlist {
   claim before Index.shortlist(_, _, _) { Tracker.refresh(_) returned _ }
+  claim if succeeds {
+    last Index.shortlist(_, _, _) returned made
+      and result.ranking == made.ranking
+      and result.skipped == made.skipped
+      and result.unindexed.size == made.unindexed.size
+      and every at, note in made.unindexed { result.unindexed[at].path == note.path }
+  }
 
   @refresh()
   top = io.Folder.open_to_read(@top)
@@ -177,6 +199,13 @@ pub fn Tracker.shortlist(edit self, query: Query) -> Shortlist {
 
 // Indexes a waiting note. If it can't be read whole, this fails with why, and it goes on waiting.
 pub fn Tracker.index_note(edit self, top: io.Folder, path: NotePath) {
+  claim before Index.put(_, put_path, version) {
+    put_path == path
+      and last Tracker.read(_, _, read_path) returned whole
+      and read_path == path
+      and whole == version
+  }
+
   started = Clock.now()
   version = @read(top, path)
 

@@ -138,6 +138,18 @@ fn age_of(stamp: Stamp, now: Moment) -> Age {
 fn current_stamp(file: io.File) -> Stamp { stamp_of(file_details.metadata_of(file)) }
 
 fn read_file(top: io.Folder, path: NotePath, known: Known) -> Version {
+  // A file that's open for writing gives only a version that was known, unless it has a baseline.
+  claim if succeeds and result.text != "" { io.Folder.is_open_for_writing(_, path) called }
+  claim if succeeds
+      and result.text != ""
+      and io.Folder.is_open_for_writing(_, path) returned some(true) {
+    match known {
+      :nothing => false
+      :earlier(version) | :latest(version) => result.fingerprint == version
+      :baseline(_) => true
+    }
+  }
+
   // The order matters. A write that began before the first stamp shows as a writer, and one that
   // begins after it shows in the second stamp.
   now = Clock.now()
