@@ -364,3 +364,19 @@ test "an open note that hasn't changed is searched after it's moved, with a watc
     file.close()
   })
 }
+
+test "notes rank the same whether they're indexed, waiting or read with no watcher" {
+  with_notes(() => {
+    // While these are there, "oat" is the commoner word.
+    for name in ["c", "d", "e"] { write_file("notes/{name}", "oat") }
+    write_file("notes/a", "oat tea tea")
+    write_file("notes/b", "oat oat tea")
+    process = start_watcher()
+    expect paths_with("oat tea") == "a b"
+
+    for name in ["c", "d", "e"] { io.save("notes/{name}", "tea") }
+    if each(false, true) { wait(5s) }
+    if each(false, true) { stop(process) }
+    expect paths_with("oat tea") == "b a" and paths_with("oat tea -n 1") == "b"
+  })
+}

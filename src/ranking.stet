@@ -8,6 +8,10 @@ import ./versions { Fingerprint }
 const saturation = 1.2      // How slowly a phrase's repeats stop adding to the score.
 const length_weight = 0.75  // How much a long note is marked down.
 
+// Each phrase's part of a score is rounded to a multiple of this, so that the parts add up exactly.
+// Otherwise rounding could break a tie, depending on which part came first.
+const score_step = 1.0 / F64(1 << 40)
+
 // A note that matched when it was tallied, and the version that did.
 pub data Candidate { path: NotePath, fingerprint: Fingerprint, tally: Tally }
 
@@ -54,7 +58,8 @@ fn Ranking.score(self, tally: Tally) -> F64 {
   var score = 0.0
   for phrase, count in tally.counts {
     rarity = ((F64(@note_count) + 1.0) / (F64(@notes_with_phrase[phrase]) + 0.5)).ln()
-    score += rarity * F64(count) / (F64(count) + damping)
+    part = rarity * F64(count) / (F64(count) + damping)
+    score += (part / score_step).round() * score_step
   }
 
   score

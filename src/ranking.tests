@@ -24,3 +24,93 @@ test "more repeats, a shorter note and a rarer phrase each rank higher" {
 test "ties go by path, whatever order the notes came in" {
   expect ranked(["x"], [("b", "x"), ("c", "x"), ("a", "x")]) == "a b c"
 }
+
+// BM25 from its definition, with Lucene's weight for rarity, which is never negative.
+const k1 = 1.2
+const b = 0.75
+
+fn plain_count(note: [Text], phrase: [Text]) -> F64 {
+  var count = 0.0
+  for start in 0..note.size {
+    if note[start..].starts_with(phrase) { count += 1.0 }
+  }
+
+  count
+}
+
+fn plain_score(note: [Text], phrases: [List<Text>], folder: [List<Text>]) -> F64 {
+  notes = folder.filter(other => not other.is_empty())
+  average_length = F64(notes.sum(other => other.size)) / F64(notes.size)
+  var score = 0.0
+  for phrase in phrases {
+    having = F64(notes.count(other => plain_count(other, phrase) > 0.0))
+    rarity = (1.0 + (F64(notes.size) - having + 0.5) / (having + 0.5)).ln()
+    count = plain_count(note, phrase)
+    score += rarity * count * (k1 + 1.0)
+      / (count + k1 * (1.0 - b + b * F64(note.size) / average_length))
+  }
+
+  score
+}
+
+const rounding = 1e-9
+
+fn split_all(texts: [Text]) -> List<List<Text>> {
+  texts.map(text => text.words().map(word => copy word))
+}
+
+// Each note is named by its index in `texts`.
+fn check_against_definition(terms: [Text], texts: [Text]) {
+  query = queries.parse(terms) else panic("each term has a word")
+  var ranking = Ranking.new(query)
+  for at, text in texts {
+    ranking.add(at.zero_pad(3), versions.fingerprint_of(text), query.tally(text))
+  }
+
+  folder = split_all(texts)
+  phrases = split_all(Set.of(terms).keys())
+  var expected = List<(F64, Text)>()
+  for at, note in folder {
+    if not phrases.all(phrase => plain_count(note, phrase) > 0.0) { continue }
+    score = plain_score(note, phrases, folder)
+    place = expected.find_where(((other, _)) => other < score - rounding) else expected.size
+    expected.insert(place, (score, at.zero_pad(3)))
+  }
+
+  best_first = ranking.best_first()
+  expect best_first.map(candidate => "{candidate.path}") == expected.map(((_, path)) => copy path)
+
+  // The code leaves out the factor k1 + 1, which is the same for every note.
+  for at, candidate in best_first {
+    expect (ranking.score(candidate.tally) * (k1 + 1.0) - expected[at].0).abs() < rounding
+  }
+}
+
+test "the definition gives a score that was worked out by hand" {
+  // ln(1 + 1.5 / 2.5) * 2 * 2.2 / (2 + 1.2 * (0.25 + 0.75 * 3 / 2))
+  folder = split_all(["x x y", "x z", "y", ""])
+  expect plain_score(folder[0], [["x"]], folder).to_fixed(6) == "0.566580"
+}
+
+type Letter = x | y | z
+type Letters = List<Letter> where it.size <= 12
+type Folder = List<Letters> where it.size <= 20
+
+fn text_of(letters: [Letter]) -> Text { letters.map(letter => letter.name).join(" ") }
+
+test "notes are scored and ordered as BM25 is defined" (folder: Folder) {
+  terms: List<Text> =
+    each(["x"], ["x", "y"], ["x", "y", "z"], ["x y", "z"], ["x x"], ["x", "y", "x"])
+  check_against_definition(terms, folder.map(letters => text_of(letters)))
+}
+
+test "equal scores go by path, whichever terms they come from" {
+  repeats = each(2..=8)
+  notes = ["x", "y", "z"].map(word => "x y z" + " {word}".repeat(repeats))
+  others = List.filled(each(0..=8), Text("other"))
+  check_against_definition(["x", "y", "z"], each(notes, notes.reversed()) + others)
+}
+
+test "a very long note and a word that every note has are scored as defined too" {
+  check_against_definition(["x"], ["x", "x ".repeat(5000), "x" + " y".repeat(5000), "x x"])
+}

@@ -1,8 +1,10 @@
 #!/usr/bin/env python3
 """Runs the built program, $PROGRAM, on 20,000 notes, while they're edited and moved."""
 import itertools
+import math
 import os
 import random
+import re
 import subprocess
 import threading
 import time
@@ -42,6 +44,23 @@ def settle():
         time.sleep(0.05)
 
 
+def check_ranking(output, terms, texts):
+    """The paths are in the order of their BM25 scores, which are worked out here from the files."""
+    lengths = {path: text.count(" ") - 1 for path, text in texts.items()}
+    average = sum(lengths.values()) / len(texts)
+    scores = dict.fromkeys((line for line in output.splitlines() if not line.startswith(" ")), 0.0)
+    for term in terms:
+        having = sum(f" {term} " in text for text in texts.values())
+        rarity = math.log(1 + (len(texts) - having + 0.5) / (having + 0.5))
+        for path in scores:
+            count = len(re.findall(f"(?= {term} )", texts[path]))
+            scores[path] += rarity * count * 2.2 / (count + 1.2 * (0.25 + 0.75 * lengths[path] / average))
+
+    for first, second in itertools.pairwise(scores):
+        assert scores[first] > scores[second] - 1e-11, (terms, first, second)
+        assert scores[first] != scores[second] or first < second, (terms, first, second)
+
+
 def check_edits_and_moves(notes):
     """Each change is found at once, and the results end up as they are with no index at all."""
     for step in range(300):
@@ -61,6 +80,7 @@ def check_edits_and_moves(notes):
         output = search(*terms)
         expected = [path for path, text in texts.items() if all(f" {term} " in text for term in terms)]
         assert expected and paths_in(output) == sorted(expected), terms
+        check_ranking(output, terms, texts)
         assert output == search(*terms, cache=os.path.abspath("no-cache")), terms
 
 
