@@ -380,3 +380,25 @@ test "notes rank the same whether they're indexed, waiting or read with no watch
     expect paths_with("oat tea") == "b a" and paths_with("oat tea -n 1") == "b"
   })
 }
+
+// Each file and folder's name, mode and times, and each file's contents.
+fn describe_notes() -> List<Text> {
+  io.walk("notes", _ => true).map(entry => {
+    metadata = file_details.metadata(entry.path, false) else panic("it was just listed")
+    contents = if metadata.kind is :file { io.read_text(entry.path) } else { "" }
+    "{entry.name} {metadata.mode} {metadata.modified.moment()} {metadata.changed.moment()} {contents}"
+  })
+}
+
+test "no command changes anything in the notes folder" {
+  with_notes(() => {
+    before = describe_notes()
+    wait(1s)
+    expect paths_with("eggs") == "shopping.txt"
+    process = start_watcher()
+    expect paths_with("eggs") == "shopping.txt" and status().starts_with("watching")
+    wait(6m)
+    stop(process)
+    expect describe_notes() == before
+  })
+}

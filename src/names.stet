@@ -134,10 +134,23 @@ pub fn join(folder: Str, name: Str) -> Text {
   if folder.is_empty() { name } else { "{folder}/{name}" }
 }
 
+spec fn is_inside(path: [u8], folder: [u8]) -> Bool {
+  if folder.size == 0 {
+    path.size > 0
+  } else {
+    path.size > folder.size and path[..folder.size] == folder and path[folder.size] == '/'
+  }
+}
+
 // Returns whether `path` is below one of `tops`.
 pub fn is_below(path: Str, tops: Set<Text>) -> Bool {
+  claim result == any top in tops { is_inside(path, top) }
+
   var rest = path
   while not rest.is_empty() {
+    invariant rest == path or is_inside(path, rest)
+    invariant every top in tops { is_inside(path, top) == is_inside(rest, top) }
+
     (parent, name) = rest.cut_last('/')
     rest = if name is none { "" } else { parent }
     if tops.has(rest) { return true }

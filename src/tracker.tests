@@ -79,6 +79,30 @@ test "a restart finds an edit that came within a clock tick of the last one" {
   expect tracker.paths_with("soy") == "a"
 }
 
+type Move = rename_note | rename_folder
+
+test "a moved note keeps its entries, whether or not the watcher was running" {
+  var tracker = start_tracker()
+  io.make_folders("notes/work")
+  write("work/a", "oat milk")
+  tracker.settle()
+  moved: NotePath = match each(Move.all) {
+    :rename_note => {
+      io.rename("notes/work/a", "notes/b")
+      "b"
+    }
+    :rename_folder => {
+      io.rename("notes/work", "notes/home")
+      "home/a"
+    }
+  }
+
+  // Nothing has been indexed since the move.
+  if each(false, true) { tracker = start_tracker(tracker.index) } else { tracker.refresh() }
+  expect tracker.index.last_fingerprint(moved) == versions.fingerprint_of("oat milk")
+  expect tracker.index.size() == 1
+}
+
 test "an edit through a hard link is found under both names" {
   var tracker = start_tracker()
   write("a", "oat")

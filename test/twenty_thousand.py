@@ -116,6 +116,38 @@ def check_no_mixing():
         writer.join()
 
 
+def check_growth():
+    """One note is added to, saved and overwritten, while a log that stays open grows."""
+    note = NOTES / "reopened.md"
+    note.write_text("reopened\n")
+    done = threading.Event()
+
+    def rewrite():
+        while not done.wait(0.3):  # Long enough for the short version to be indexed.
+            with open(note, "ab") as file:
+                file.write(b"reopened eeee\n" * 2)
+            with open(note, "r+b", buffering=0) as file:
+                file.write(b"reopened\nreopened ffff\n")
+                time.sleep(0.1)
+                file.write(b"reopened ffff\n")
+            note.write_text("reopened\n")
+
+    writer = threading.Thread(target=rewrite)
+    writer.start()
+    try:
+        with open(NOTES / "log.md", "wb", buffering=0) as log:
+            for entry in range(150):
+                log.write(b"entry %d\n" % entry)
+                assert paths_in(search(f"entry {entry}")) == ["log.md"]
+                output = search("reopened")
+                assert paths_in(output) == ["reopened.md"], output
+                assert "eeee" not in output or "ffff" not in output, output
+                time.sleep(0.005)
+    finally:
+        done.set()
+        writer.join()
+
+
 def main():
     notes = [NOTES / f"folder{n % 200}" / f"note{n}.md" for n in range(20_000)]
     for n, note in enumerate(notes):
@@ -130,6 +162,7 @@ def main():
         settle()
         check_edits_and_moves(notes)
         check_no_mixing()
+        check_growth()
         assert watcher.poll() is None
     finally:
         watcher.terminate()
