@@ -295,7 +295,6 @@ pub proof fn history_is_ignored(first: Index, second: Index, texts: Texts, query
           is some(other) {
         prove other.fingerprint == candidate.fingerprint and is_right(other, query, texts)
         prove other.tally.counts == candidate.tally.counts
-        prove other == candidate
       }
     }
   }

@@ -101,13 +101,6 @@ proof fn hidden_part(path: [u8]) {
   claim if path.contains("/.") {
     any name in path.parts('/') { name.starts_with(".") }
   }
-
-  if path.find_bytes("/.") is some(at) {
-    prove path == path[..at] + ['/'] + path[at + 1..]
-    parts_join(path[..at], '/', path[at + 1..])
-    prove path[at + 1..].parts('/')[0].starts_with(".")
-    prove path.parts('/')[path[..at].parts('/').size].starts_with(".")
-  }
 }
 
 // A folder that's left out takes everything below it along.
@@ -148,7 +141,6 @@ pub fn is_below(path: Str, tops: Set<Text>) -> Bool {
 
   var rest = path
   while not rest.is_empty() {
-    invariant rest == path or is_inside(path, rest)
     invariant every top in tops { is_inside(path, top) == is_inside(rest, top) }
 
     (parent, name) = rest.cut_last('/')

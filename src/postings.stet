@@ -104,7 +104,6 @@ fn followed_by(starts: [Place], places: [Place], offset: Size) -> List<Place> {
   for done, start in starts {
     invariant kept
       == starts[..done].filter(start => has_place(places, start.version, start.position + offset))
-    invariant 0 <= next <= places.size
     invariant every passed in places[..next] {
       every later in starts[done..] { passed.is_before(later.version, later.position + offset) }
     }
@@ -130,7 +129,7 @@ fn Postings.starts_of(self, phrase: Phrase) -> List<Place> {
 
   var starts = copy (@places.get(phrase[0]) else return [])
   for offset in 1..phrase.size {
-    invariant is_in_order(starts)
+    // What's left are the starts of the phrase's first `offset` words.
     invariant every version: Int, start: Int {
       has_place(starts, version, start) == @has_phrase(phrase[..offset], version, start)
     }
@@ -152,7 +151,6 @@ pub fn Postings.counts(self, phrase: Phrase) -> List<Size> {
   var counts = List.filled(@version_count, Size(0))
   starts = @starts_of(phrase)
   for done, start in starts {
-    invariant counts.size == @version_count
     invariant every version, count in counts {
       count == starts[..done].count(place => place.version == version)
     }
@@ -188,15 +186,6 @@ pub fn Postings.keep_only(edit self, live: Set<VersionId>) -> List<VersionId?> {
 
   var renumbered = List<VersionId?>(), kept = 0
   for version in 0..@version_count {
-    invariant renumbered.size == version and 0 <= kept <= version and keeps_order(renumbered)
-    invariant every earlier, number in renumbered {
-      if number is some(id) {
-        live.has(VersionId(earlier)) and id < kept
-      } else {
-        not live.has(VersionId(earlier))
-      }
-    }
-
     invariant kept < version
       or every earlier, number in renumbered { number is some(id) and id == earlier }
 

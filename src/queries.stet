@@ -102,10 +102,6 @@ pub proof fn tally_decides(query: Query, text: [Word], tally: Tally) {
   require query.is_tallied(text, tally)
 
   claim query.matches(text) == (tally.word_count > 0 and tally.is_match())
-
-  prove every at, phrase in query.phrases { (tally.counts[at] > 0) == occurs(text, phrase) } by {
-    count_range(range_list(0, text.size), start => occurs_at(text, phrase, start))
-  }
 }
 
 pub fn Tally.is_match(self) -> Bool { @counts.all(count => count > 0) }

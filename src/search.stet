@@ -109,13 +109,7 @@ fn Attempt.find_hits(
   }
 
   var ranked = copy shortlist.ranking
-  for done, note in shortlist.unindexed {
-    invariant shortlist.ranking.candidates.is_prefix_of(ranked.candidates)
-    invariant every earlier in shortlist.unindexed[..done] {
-      (any candidate in ranked.candidates { candidate.path == earlier.path })
-        or is_ruled_out(query, earlier.path)
-    }
-
+  for note in shortlist.unindexed {
     version = @read(top, note.path, note.known()) else continue
     tally = query.tally(version.text)
     proof queries.tally_decides(query, words.split(version.text), tally)

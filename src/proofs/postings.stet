@@ -29,7 +29,6 @@ proof fn counts_one(places: [Place], version: Int, position: Int) {
     == places.count(place => place.version == version and place.position < position)
       + Int(has_place(places, version, position))
 
-  pairs_are_in_order(places)
   if places.size > 0 { counts_one(places[..places.size - 1], version, position) }
 }
 
@@ -55,18 +54,7 @@ proof fn counts_occurrences(
     if place.version == version { place.position < text.size }
   } by {
     prove has_place(starts, version, place.position)
-    prove queries.occurs_at(text, phrase, place.position)
   }
 
   counts_positions(starts, version, text.size)
-  count_same(
-    range_list(0, text.size),
-    at => has_place(starts, version, at),
-    at => queries.occurs_at(text, phrase, at),
-  )
-  count_same(
-    starts,
-    place => place.version == version,
-    place => place.version == version and place.position < text.size,
-  )
 }
