@@ -71,13 +71,13 @@ spec fn is_settled(query: Query, path: NotePath, hits: [Hit]) -> Bool {
   (any hit in hits { hit.path == path }) or is_ruled_out(query, path)
 }
 
-fn Attempt.find_hits(
+fn Attempt.find_results(
   edit self,
   top: io.Folder,
   query: Query,
   shortlist: Shortlist,
   limit: Int?,
-) -> List<Hit> {
+) -> Results {
   // Lines are only ever taken from the one version that was just read.
   claim before Query.matching_lines(_, text) {
     last Attempt.read(_, _, _, _) returned some(latest) and latest.text == text
@@ -86,13 +86,13 @@ fn Attempt.find_hits(
   // Every waiting note is read, and a note that couldn't be read is named.
   claim every note in shortlist.unindexed { Attempt.read(path: note.path) called }
   claim every Attempt.read(_, _, path, _) returned version {
-    version is not none or any named in @skipped { named.path == path }
+    version is not none or any named in result.skipped { named.path == path }
   }
 
-  claim (old @skipped).is_prefix_of(@skipped)
+  claim (old @skipped).is_prefix_of(result.skipped)
 
   // Only a note that was read, and has every term, is a hit.
-  claim every hit in result {
+  claim every hit in result.hits {
     any Attempt.read(_, _, path, _) returned some(version) {
       path == hit.path and query.matching_lines(version.text) == hit.lines
     }
@@ -101,11 +101,13 @@ fn Attempt.find_hits(
   // Unless there's a limit, a note that's waiting or proposed is only left out if a read of it
   // failed or lacked a term.
   claim if limit is none {
-    every note in shortlist.unindexed { is_settled(query, note.path, result) }
+    every note in shortlist.unindexed { is_settled(query, note.path, result.hits) }
   }
 
   claim if limit is none {
-    every candidate in shortlist.ranking.candidates { is_settled(query, candidate.path, result) }
+    every candidate in shortlist.ranking.candidates {
+      is_settled(query, candidate.path, result.hits)
+    }
   }
 
   var ranked = copy shortlist.ranking
@@ -130,7 +132,7 @@ fn Attempt.find_hits(
     hits.push(Hit { path: candidate.path, lines })
   }
 
-  hits
+  Results { hits, skipped: @skipped }
 }
 
 // Returns the best `limit` notes, or all of them. If a note vanishes meanwhile, it may have been
@@ -144,8 +146,8 @@ pub fn run(
   // A search gets no events, so it never takes growth on trust.
   claim before versions.read(_, _, known) { known is not :baseline(_) } except [make_shortlist]
   claim if succeeds {
-    last Attempt.find_hits(_, _, _, shortlist, _) returned hits
-      and result.hits == hits
+    last Attempt.find_results(_, _, _, shortlist, _) returned results
+      and result == results
       and shortlist.skipped.is_prefix_of(result.skipped)
   }
 
@@ -153,10 +155,8 @@ pub fn run(
   loop {
     shortlist = make_shortlist()
     var attempt = Attempt { skipped: shortlist.skipped }
-    hits = attempt.find_hits(top, query, shortlist, limit)
+    results = attempt.find_results(top, query, shortlist, limit)
     attempts += 1
-    if not attempt.has_lost_note or attempts == max_attempts {
-      return Results { hits, skipped: attempt.skipped }
-    }
+    if not attempt.has_lost_note or attempts == max_attempts { return results }
   }
 }

@@ -135,6 +135,10 @@ pub fn Tracker.refresh(edit self) {
 // Reads a note, even an open one if it has only been added to since its baseline.
 fn Tracker.read(edit self, top: io.Folder, path: NotePath) -> Version {
   // Growth only counts if the baseline has outlasted every event up to the end of the read.
+  claim before versions.read(_, _, known) {
+    if known is :baseline(earlier) { (old @changes).baseline(path) == earlier }
+  }
+
   claim if succeeds {
     after versions.read(_, _, known) returned version {
       if known is :baseline(earlier) and earlier != version.fingerprint {

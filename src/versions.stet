@@ -150,6 +150,12 @@ fn read_file(top: io.Folder, path: NotePath, known: Known) -> Version {
     }
   }
 
+  claim if succeeds and result.text != "" {
+    last whole_part(_, _, _, _) returned whole
+      and result.text == whole.utf8_lossy()
+      and result.fingerprint == fingerprint_of(whole)
+  }
+
   // The order matters. A write that began before the first stamp shows as a writer, and one that
   // begins after it shows in the second stamp.
   now = Clock.now()
