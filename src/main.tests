@@ -65,14 +65,21 @@ test "a note that can't be read is named, and the others are still searched" {
   })
 }
 
-// Pauses a search before one of its file operations, and makes a change meanwhile. The test runs
-// once for each operation.
-fn find_during(terms: Str, change: concurrent fn()) -> CommandResult {
-  last = 120
+// Pauses `work` before one of its file operations, of which there are fewer than `last`, and makes
+// a change meanwhile. The test runs once for each operation.
+fn pause_for<T>(last: Int, work: concurrent fn() -> T, change: concurrent fn()) -> T {
   operation = each(1..=last)
-  (result, changed) = sim.pause_at_file_operation(operation, 1m, () => find(terms), _ => change())
+  (result, changed) = sim.pause_at_file_operation(operation, 1m, work, _ => change())
   if operation == last { expect changed is none }  // So no operation was left out.
   result
+}
+
+fn find_during(terms: Str, change: concurrent fn()) -> CommandResult {
+  pause_for(120, () => find(terms), change)
+}
+
+fn move(from: Str, to: Str) {
+  io.Folder.open_to_edit("notes").rename(from, to) catch e { panic("{e}") }
 }
 
 test "a note that's rewritten during a search is seen as one version or the other" {
@@ -400,5 +407,18 @@ test "no command changes anything in the notes folder" {
     wait(6m)
     stop(process)
     expect describe_notes() == before
+  })
+}
+
+test "a half-overwritten note isn't indexed because its folder was moved as it was read" {
+  with_notes(() => {
+    write_file("notes/work/a", "green tea")
+    file = io.open_to_write("notes/work/a")
+    file.write_at(0, "black")
+    wait(5s)
+    _ = pause_for(150, start_watcher, () => move("work", "home"))
+    result = find("black tea")
+    expect result.stdout == "" and result.exit_code == 2
+    file.close()
   })
 }
