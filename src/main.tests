@@ -422,3 +422,47 @@ test "a half-overwritten note isn't indexed because its folder was moved as it w
     file.close()
   })
 }
+
+// Ways for work/a to stop being the name of the file that it was.
+type Departure = note_moves | folder_moves | note_is_replaced | folder_is_replaced
+
+fn depart(departure: Departure) {
+  match departure {
+    :note_moves | :note_is_replaced => move("work/a", "work/b")
+    :folder_moves | :folder_is_replaced => move("work", "home")
+  }
+
+  if departure is :note_is_replaced | :folder_is_replaced { write_file("notes/work/a", "ink") }
+}
+
+test "however a half-overwritten note loses its name as it's read, its versions aren't mixed" {
+  set_time_limit(120s)
+  with_notes(() => {
+    write_file("notes/work/a", "green tea")
+    is_watched = each(false, true)
+    if not is_watched { stop(start_watcher()) }
+    file = io.open_to_write("notes/work/a")
+    if is_watched { file.write_at(0, "black") }
+    wait(5s)
+
+    departure = each(Departure.all)
+    delay = each(0s, 2s)
+    result = pause_for(
+      if is_watched { 150 } else { 120 },
+      () => {
+        if is_watched { _ = start_watcher() }
+        find("tea")
+      },
+      () => {
+        if not is_watched {
+          file.write_at(0, "black") catch e { panic("{e}") }
+        }
+
+        depart(departure)
+        wait(delay)
+      },
+    )
+    expect not result.stdout.contains("black tea")
+    file.close()
+  })
+}
