@@ -135,14 +135,12 @@ fn age_of(stamp: Stamp, now: Moment) -> Age {
   if is_recent(stamp.changed, now, writer_pause) { :recent } else { :quiet }
 }
 
-fn current_stamp(file: io.File) -> Stamp { stamp_of(file_details.metadata_of(file)) }
-
-fn read_file(top: io.Folder, path: NotePath, known: Known) -> Version {
+fn read_file(folder: io.Folder, name: Str, known: Known) -> Version {
   // A file that's open for writing gives only a version that was known, unless it has a baseline.
-  claim if succeeds and result.text != "" { io.Folder.is_open_for_writing(_, path) called }
+  claim if succeeds and result.text != "" { io.Folder.is_open_for_writing(_, name) called }
   claim if succeeds
       and result.text != ""
-      and io.Folder.is_open_for_writing(_, path) returned some(true) {
+      and io.Folder.is_open_for_writing(_, name) returned some(true) {
     match known {
       :nothing => false
       :earlier(version) | :latest(version) => result.fingerprint == version
@@ -159,9 +157,9 @@ fn read_file(top: io.Folder, path: NotePath, known: Known) -> Version {
   // The order matters. A write that began before the first stamp shows as a writer, and one that
   // begins after it shows in the second stamp.
   now = Clock.now()
-  file = top.open(path)
-  stamp = current_stamp(file)
-  writer: Writer = match top.is_open_for_writing(path) {
+  file = folder.open(name)
+  stamp = stamp_of(file_details.metadata_of(file))
+  writer: Writer = match folder.is_open_for_writing(name) {
     some(true) => :present
     some(false) => :absent
     none => :unknown
@@ -173,7 +171,10 @@ fn read_file(top: io.Folder, path: NotePath, known: Known) -> Version {
   }
 
   rest = file.read_exact(start.size, stamp.size - start.size) else fail Refusal.changing
-  if current_stamp(file) != stamp { fail Refusal.changing }
+
+  // Linux was asked about the name, so this also checks that the name still leads to the file.
+  afterward = file_details.metadata_in(folder, name) else fail Refusal.gone
+  if stamp_of(afterward) != stamp { fail Refusal.changing }
 
   contents = start + rest
   whole = whole_part(contents, known, writer, age_of(stamp, now))
@@ -186,7 +187,11 @@ pub fn is_gone(failure: io.Error) -> Bool {
 }
 
 pub fn read(top: io.Folder, path: NotePath, known: Known) -> Version {
-  read_file(top, path, known) catch io.Error(e) {
+  // The note's own folder stays open, so that moving it can't change what the name leads to.
+  match path.cut_last('/') {
+    (parent, some(name)) => read_file(top.subfolder(parent), name, known)
+    (name, none) => read_file(top, name, known)
+  } catch io.Error(e) {
     if is_gone(e) { fail Refusal.gone }
     fail Refusal.unreadable(e.reason)
   }
