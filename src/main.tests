@@ -466,3 +466,28 @@ test "however a half-overwritten note loses its name as it's read, its versions 
     file.close()
   })
 }
+
+// Linux then doesn't say whether the note is open.
+fn give_to_another_user(path: Path) {
+  file_details.chmod(path, 0o666)
+  main_host().edit_disk(disk => { disk.user = 1000 })
+}
+
+fn time_since_change(path: Path) -> Duration {
+  metadata = file_details.metadata(path, false) else panic("it's there")
+  Clock.now() - metadata.changed.moment()
+}
+
+test "another user's note needs its quiet second, however long a read is held up" {
+  with_notes(() => {
+    write_file("notes/a", "green tea")
+    give_to_another_user("notes/a")
+    wait(5s)
+    result = find_during("tea", () => {
+      wait(3s)
+      io.open_to_write("notes/a").write_at(0, "black") catch e { panic("{e}") }
+    })
+
+    expect not result.stdout.contains("black") or time_since_change("notes/a") >= 1s
+  })
+}
