@@ -210,11 +210,10 @@ pub fn Tracker.index_note(edit self, top: io.Folder, path: NotePath) {
       and whole == version
   }
 
-  started = Clock.now()
   version = @read(top, path)
 
   // After a restart, the stamp is all that shows whether the note has changed.
-  if version.stamp.could_repeat(started) { fail Refusal.changing }
+  if version.is_fresh { fail Refusal.changing }
   @index.put(path, version)
   @is_unsaved = true
 }

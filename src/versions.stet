@@ -22,7 +22,12 @@ pub Stamp is Bytes
 pub Fingerprint is Bytes
 
 // A file that isn't text counts as a note with nothing in it.
-pub data Version { stamp: Stamp, fingerprint: Fingerprint, text: Text }
+pub data Version {
+  stamp: Stamp,
+  fingerprint: Fingerprint,
+  text: Text,
+  is_fresh: Bool = false,  // It had only just changed, so another write could leave the same stamp.
+}
 
 // A version that's known to have been whole, which is all that can excuse reading an open note.
 // - `earlier`: the note may have been saved since, so this only helps if it's still all there is.
@@ -82,11 +87,6 @@ fn is_recent(time: FileTime, now: Moment, span: Duration) -> Bool {
   now - span < time.moment() < now + span
 }
 
-// Returns whether a write at `now` could leave the file with this same stamp.
-pub fn Stamp.could_repeat(self, now: Moment) -> Bool {
-  is_recent(@changed, now, clock_tick(@changed))
-}
-
 // Whether any program has the file open for writing. Linux only tells its owner, on a local disk.
 type Writer = absent | present | unknown
 
@@ -131,7 +131,7 @@ fn whole_part(contents: [u8], known: Known, writer: Writer, age: Age) -> [u8] {
 }
 
 fn age_of(stamp: Stamp, now: Moment) -> Age {
-  if stamp.could_repeat(now) { return :this_tick }
+  if is_recent(stamp.changed, now, clock_tick(stamp.changed)) { return :this_tick }
   if is_recent(stamp.changed, now, writer_pause) { :recent } else { :quiet }
 }
 
@@ -155,10 +155,12 @@ fn read_file(folder: io.Folder, name: Str, known: Known) -> Version {
   }
 
   // The order matters. A write that began before the first stamp shows as a writer, and one that
-  // begins after it shows in the second stamp.
-  now = Clock.now()
+  // begins after it shows in the second stamp. The clock is read after the stamp, or a change made
+  // during a slow open would seem to be in the future.
   file = folder.open(name)
   stamp = stamp_of(file_details.metadata_of(file))
+  age = age_of(stamp, Clock.now())
+  is_fresh = age is :this_tick
   writer: Writer = match folder.is_open_for_writing(name) {
     some(true) => :present
     some(false) => :absent
@@ -167,7 +169,7 @@ fn read_file(folder: io.Folder, name: Str, known: Known) -> Version {
 
   start = file.read_exact(0, min(stamp.size, text_test_bytes)) else fail Refusal.changing
   if start.has(0) {
-    return Version { stamp, fingerprint: fingerprint_of([]), text: "" }
+    return Version { stamp, fingerprint: fingerprint_of([]), text: "", is_fresh }
   }
 
   rest = file.read_exact(start.size, stamp.size - start.size) else fail Refusal.changing
@@ -177,8 +179,8 @@ fn read_file(folder: io.Folder, name: Str, known: Known) -> Version {
   if stamp_of(afterward) != stamp { fail Refusal.changing }
 
   contents = start + rest
-  whole = whole_part(contents, known, writer, age_of(stamp, now))
-  Version { stamp, fingerprint: fingerprint_of(whole), text: whole.utf8_lossy() }
+  whole = whole_part(contents, known, writer, age)
+  Version { stamp, fingerprint: fingerprint_of(whole), text: whole.utf8_lossy(), is_fresh }
 }
 
 // Returns whether a failure only means that what was at the path is no longer there.
