@@ -430,3 +430,19 @@ test "whatever its writers do, a note is shown whole or is named" (steps: Writer
     }
   }
 }
+
+// Changes a note as a write through a mapping can: with no event, and no new size or time.
+fn write_unseen(path: Str, text: Str) { Fs.files["notes/{path}"] = copy text.bytes }
+
+test "a restart finds what was written through a mapping after the note was indexed" {
+  var tracker = start_tracker()
+  file = io.open_to_write("notes/a")
+  file.add("draft")
+  tracker.settle()
+  before = tracker.index.stamp("a")
+  write_unseen("a", "final")
+  file.close()
+  tracker = start_tracker(tracker.index)
+  expect tracker.index.stamp("a") == before
+  expect tracker.paths_with("final") == "a"
+}
