@@ -446,3 +446,47 @@ test "a restart finds what was written through a mapping after the note was inde
   expect tracker.index.stamp("a") == before
   expect tracker.paths_with("final") == "a"
 }
+
+// Only a program's first write through its mapping is sure to change the note's stamp.
+type MappingStep = map | write_unseen | unmap | index | move_folder | check_all | restart
+
+test "after a restart or a check of every note, none is missed in silence" {
+  set_time_limit(120s)
+  steps = List.filled_by(3, _ => each(MappingStep.all))
+  io.make_folders("notes/0")
+  var tracker = start_tracker(), folder = "0", earlier = "", word = ""
+  var mapped: io.File? = none
+  for number, step in [MappingStep.map] + steps + [MappingStep.restart] {
+    path = "{folder}/a"
+    match step {
+      :map => {
+        file = io.Folder.open_to_edit("notes").open_to_write(path, durable: false)
+        earlier.add("{word}\n")
+        word = number.zero_pad(4)
+        file.add("\n{word}")
+        mapped = file
+      }
+      :write_unseen => if mapped is not none {
+        word = number.zero_pad(4)
+        write_unseen(path, earlier + word)
+      }
+      :unmap => mapped = none
+      :index => {
+        _ = tasks.sleep(3s)
+        tracker.refresh()
+        tracker.index_note(io.Folder.open_to_read("notes"), path) catch Refusal(_) {}
+      }
+      :move_folder => {
+        io.rename("notes/{folder}", "notes/{number}")
+        folder = "{number}"
+      }
+      :check_all => tracker.changes.touch("")
+      :restart => tracker = start_tracker(tracker.index)
+    }
+
+    if step is not :check_all | :restart { continue }
+    results = tracker.find(word)
+    expect shown_lines(results) == [word]
+      or (mapped is not none and skipped_paths(results) == [path])
+  }
+}
