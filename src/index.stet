@@ -14,7 +14,15 @@ data Indexed { version: VersionId, fingerprint: Fingerprint, word_count: Size }
 
 // A note that isn't current waits to be indexed, and a search reads it directly. It keeps its last
 // indexed version, since the file may turn out to have the same contents.
-data Note { stamp: Stamp, indexed: Indexed? = none, is_current: Bool = false }
+data Note {
+  stamp: Stamp,
+  indexed: Indexed? = none,
+  is_current: Bool = false,
+
+  // It was open for writing when it was indexed. A write through a mapping may have changed it
+  // since and left its stamp alone, so it waits again whenever it's listed.
+  was_open: Bool = false,
+}
 
 pub type Index { notes: Map<NotePath, Note> = Map(), postings: Postings = Postings.new() }
   claim every _, note in @notes {
@@ -55,16 +63,21 @@ fn note_for(stamp: Stamp, earlier: Note?) -> Note {
   // The index only answers for a file that has the stamp it had before.
   claim result.stamp == stamp
   claim result.is_current
-    == (earlier is some(before) and before.is_current and before.stamp == stamp)
+    == (earlier is some(before)
+      and before.is_current
+      and not before.was_open
+      and before.stamp == stamp)
   claim result.indexed == earlier?.indexed
 
   note = earlier else return Note { stamp }
-  Note { stamp, indexed: note.indexed, is_current: note.is_current and note.stamp == stamp }
+  is_current = note.is_current and not note.was_open and note.stamp == stamp
+  Note { ..note, stamp, is_current }
 }
 
 // Replaces the notes at or below `tops` with those that a listing found there. A file is recognized
 // by its identity, so one that was moved keeps its entries under its new path. This is the same
-// whether the watcher saw the move or was stopped at the time. Returns whether anything changed.
+// whether the watcher saw the move or was stopped at the time. Returns whether a path or a stamp
+// changed.
 pub fn Index.reconcile(edit self, tops: Set<Text>, found: Map<NotePath, Stamp>) -> Bool {
   // No word or position is touched.
   claim identical(@postings, old @postings)
@@ -84,6 +97,11 @@ pub fn Index.reconcile(edit self, tops: Set<Text>, found: Map<NotePath, Stamp>) 
   // The index only answers for a file that has the stamp which it was indexed under.
   claim every _, note in @notes {
     not note.is_current or any _, before in old @notes { before == note }
+  }
+
+  // A stamp says nothing for a note that was open when it was indexed.
+  claim every path, _ in found {
+    @notes.get(path) is some(note) and not (note.is_current and note.was_open)
   }
 
   // A file that was moved from one of `tops` still has its entries.
@@ -116,7 +134,8 @@ pub fn Index.reconcile(edit self, tops: Set<Text>, found: Map<NotePath, Stamp>) 
     if not found.has(path) { has_gone = true }
   }
 
-  if not has_gone and found.all((path, stamp) => @notes.get(path)?.stamp == stamp) { return false }
+  is_same = not has_gone and found.all((path, stamp) => @notes.get(path)?.stamp == stamp)
+  if is_same and found.all((path, _) => @notes.get(path)?.was_open == false) { return false }
 
   @notes.retain((path, _) => not names.is_within(path, tops))
   for path, stamp in found { @notes[path] = note_for(stamp, earlier.get(stamp.identity)) }
@@ -129,7 +148,7 @@ pub fn Index.reconcile(edit self, tops: Set<Text>, found: Map<NotePath, Stamp>) 
     note.indexed is none or any _, before in old @notes { before.indexed == note.indexed }
   }
 
-  true
+  not is_same
 }
 
 // Has a note read again even if its stamp stays the same, as it may after a write through a
@@ -163,6 +182,7 @@ pub fn Index.last_fingerprint(self, path: NotePath) -> Fingerprint? {
 pub fn Index.put(edit self, path: NotePath, version: Version) {
   claim @last_fingerprint(path) == version.fingerprint
   claim @current_fingerprint(path) == version.fingerprint and @stamp(path) == version.stamp
+  claim @notes.get(path)?.was_open == version.is_open
   claim every texts: Texts {
     if (old self).agrees_with(texts)
         and texts.get(version.fingerprint) == words.split(version.text) {
@@ -185,7 +205,7 @@ pub fn Index.put(edit self, path: NotePath, version: Version) {
     indexed = Indexed { version: id, fingerprint: version.fingerprint, word_count: text.size }
   }
 
-  @notes[path] = Note { stamp: version.stamp, indexed, is_current: true }
+  @notes[path] = Note { stamp: version.stamp, indexed, is_current: true, was_open: version.is_open }
 }
 
 pub fn Index.size(self) -> Size { @notes.size }

@@ -214,6 +214,11 @@ pub fn Tracker.index_note(edit self, top: io.Folder, path: NotePath) {
 
   // After a restart, the stamp is all that shows whether the note has changed.
   if version.is_fresh { fail Refusal.changing }
+
+  // An open note is read every minute, which is no reason to save the whole index.
+  if not version.is_open or @index.last_fingerprint(path) != version.fingerprint {
+    @is_unsaved = true
+  }
+
   @index.put(path, version)
-  @is_unsaved = true
 }

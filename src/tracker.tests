@@ -490,3 +490,15 @@ test "after a restart or a check of every note, none is missed in silence" {
       or (mapped is not none and skipped_paths(results) == [path])
   }
 }
+
+test "reading an open note again doesn't have the index saved again" {
+  var tracker = start_tracker()
+  file = io.open_to_write("notes/a")
+  file.add("draft")
+  tracker.settle()
+  tracker.is_unsaved = false
+  tracker.changes.touch("")
+  tracker.settle()
+  expect tracker.index.waiting() == [] and not tracker.is_unsaved
+  file.close()
+}

@@ -27,6 +27,7 @@ pub data Version {
   fingerprint: Fingerprint,
   text: Text,
   is_fresh: Bool = false,  // It had only just changed, so another write could leave the same stamp.
+  is_open: Bool = false,   // A program has it open for writing.
 }
 
 // A version that's known to have been whole, which is all that can excuse reading an open note.
@@ -160,16 +161,16 @@ fn read_file(folder: io.Folder, name: Str, known: Known) -> Version {
   file = folder.open(name)
   stamp = stamp_of(file_details.metadata_of(file))
   age = age_of(stamp, Clock.now())
-  is_fresh = age is :this_tick
   writer: Writer = match folder.is_open_for_writing(name) {
     some(true) => :present
     some(false) => :absent
     none => :unknown
   }
 
+  (is_fresh, is_open) = (age is :this_tick, writer is :present)
   start = file.read_exact(0, min(stamp.size, text_test_bytes)) else fail Refusal.changing
   if start.has(0) {
-    return Version { stamp, fingerprint: fingerprint_of([]), text: "", is_fresh }
+    return Version { stamp, fingerprint: fingerprint_of([]), text: "", is_fresh, is_open }
   }
 
   rest = file.read_exact(start.size, stamp.size - start.size) else fail Refusal.changing
@@ -180,7 +181,7 @@ fn read_file(folder: io.Folder, name: Str, known: Known) -> Version {
 
   contents = start + rest
   whole = whole_part(contents, known, writer, age)
-  Version { stamp, fingerprint: fingerprint_of(whole), text: whole.utf8_lossy(), is_fresh }
+  Version { stamp, fingerprint: fingerprint_of(whole), text: whole.utf8_lossy(), is_fresh, is_open }
 }
 
 // Returns whether a failure only means that what was at the path is no longer there.
