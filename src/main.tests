@@ -184,10 +184,9 @@ test "a restart catches up on edits, moves and removals that it missed" {
 
 test "a note that's moved during a search is found under one name" {
   with_notes(() => {
-    _ = start_watcher()
+    if each(true, false) { _ = start_watcher() }
     io.save("notes/work/new.txt", "green tea")
-    result =
-      find_during("tea", () => io.rename("notes/work", "notes/home") catch e { panic("{e}") })
+    result = find_during("tea", () => move("work", "home"))
     expect result.stdout is "work/new.txt\n  1: green tea\n" | "home/new.txt\n  1: green tea\n"
     expect result.exit_code == 0
   })
