@@ -490,3 +490,43 @@ test "another user's note needs its quiet second, however long a read is held up
     expect not result.stdout.contains("black") or time_since_change("notes/a") >= 1s
   })
 }
+
+// Each moves the only note that has tea, which starts as work/a.
+type Shuffle = depart(Departure) | to_top | to_other_folder | swap
+
+fn shuffle(how: Shuffle) {
+  match how {
+    :depart(departure) => depart(departure)
+    :to_top => move("work/a", "a")
+    :to_other_folder => move("work/a", "zoo/a")
+    :swap => {
+      move("work/a", "work/.a")
+      move("shopping.txt", "work/a")
+      move("work/.a", "shopping.txt")
+    }
+  }
+}
+
+type Help = no_index | saved_index | watcher | watcher_without_watches
+
+test "however a note is moved during a search, it's found once" {
+  set_time_limit(120s)
+  with_notes(() => {
+    write_file("notes/work/a", "green tea")
+    write_file("notes/zoo/b", "bears")
+    match each(Help.all) {
+      :no_index => wait(5s)
+      :saved_index => stop(start_watcher())
+      :watcher => _ = start_watcher()
+      :watcher_without_watches => {
+        main_host().edit_disk(disk => { disk.max_watches = 1 })
+        _ = start_watcher()
+      }
+    }
+
+    others: List<Shuffle> = [:to_top, :to_other_folder, :swap]
+    how = each(Departure.all.map(departure => Shuffle.depart(departure)) + others)
+    result = pause_for(170, () => find("tea"), () => shuffle(how))
+    expect result.exit_code == 0 and result.stdout.count("green tea") == 1
+  })
+}
