@@ -18,7 +18,8 @@ pub type Changes {
   marker_id: Int,
   folders: Map<Int, Text> = Map(),  // Each watch's folder, as of its last listing.
   touched: Set<Text> = Set(),
-  new_files: Set<Text> = Set(),  // Those that were created, and haven't been closed yet.
+  pub readonly moved: Set<Text> = Set(),  // Those of them that a note may have been moved from.
+  new_files: Set<Text> = Set(),           // Those that were created, and haven't been closed yet.
 
   // Each note's whole contents at some time, for as long as no event says that it has been closed
   // or replaced since. Whatever follows them in the file can't be left over from another save.
@@ -75,6 +76,11 @@ pub fn Changes.wait(self) -> Watch.read { Watch.read(@watcher) }
 
 pub fn Changes.touch(edit self, path: Str) { _ = @touched.add(path) }
 
+pub fn Changes.record_move(edit self, from: Str) {
+  _ = @moved.add(from)
+  @touch(from)
+}
+
 // Call this when what's at `folder` may have changed in ways that weren't reported.
 pub fn Changes.lose_track(edit self, folder: Str) {
   _ = @untracked.add(folder)
@@ -113,7 +119,10 @@ fn Changes.record_event(edit self, event: unix.Change) {
   claim @touched.has_all(old @touched)
   claim every path, baseline in @baselines { (old @baselines).get(path) == baseline }
 
-  if event.kind is :events_lost { return @lose_track("") }
+  if event.kind is :events_lost {
+    @record_move("")
+    return @lose_track("")
+  }
 
   folder = copy (@folders.get(event.id) else return)
   path = if event.name.is_empty() {
@@ -124,7 +133,7 @@ fn Changes.record_event(edit self, event: unix.Change) {
 
   if not event.name.is_empty() and not names.is_searched(path) { return }
 
-  @touch(path)
+  if event.kind is :moved_away { @record_move(path) } else { @touch(path) }
   if event.kind is :written | :metadata_changed { return }
   if event.is_folder or event.name.is_empty() { return @lose_track(path) }
 
@@ -160,6 +169,7 @@ pub fn Changes.take_touched(edit self) -> Set<Text> {
     @new_files.retain(path => not names.is_within(path, untracked))
   }
 
+  @moved = Set()
   replace(edit @touched, Set())
 }
 

@@ -282,7 +282,11 @@ pub fn Index.shortlist(self, query: Query, take skipped: List<Skipped>) -> Short
 
       ranked.add(path, indexed.fingerprint, tally)
     } else {
-      unindexed.push(Unindexed { path, indexed: note.indexed?.fingerprint })
+      unindexed.push(Unindexed {
+        path,
+        identity: note.stamp.identity,
+        indexed: note.indexed?.fingerprint,
+      })
     }
   }
 

@@ -2,17 +2,36 @@
 import bytes { Bytes }
 import file_details
 import io
+import tasks
 import ./names { NotePath }
 import ./versions { Stamp }
 
 // A note or a folder that a search couldn't look in.
-pub data Skipped { path: Text, reason: Text }
+pub data Skipped {
+  path: Text,
+  reason: Text,
+  is_moving: Bool = false,  // So another try may do better.
+}
 
 pub Skipped is Bytes
+
+// A note that's moved while it's being looked for may be in neither place when each is looked at.
+pub fn moving(path: Str) -> Skipped {
+  Skipped { path, reason: "files were moving there during the search", is_moving: true }
+}
+
+// What shows that a folder has gained or lost a file. Its times may not, within one tick.
+pub data FolderState { stamp: Stamp, entries: List<Text> }
+
+fn state_of(folder: io.Folder) -> FolderState {
+  stamp = versions.stamp_of(file_details.metadata_of(folder))
+  FolderState { stamp, entries: folder.list_names() }
+}
 
 pub data Listing {
   notes: Map<NotePath, Stamp> = Map(),
   hard_linked: Set<Text> = Set(),  // The notes that have other names too.
+  folders: Map<Text, FolderState> = Map(),
   skipped: List<Skipped> = [],
 }
 
@@ -42,11 +61,13 @@ fn Listing.visit(edit self, parent: io.Folder, name: Str, path: Str) -> Bool {
 // Returns the paths of the folders in it.
 fn Listing.visit_entries(edit self, folder: io.Folder, path: Str) -> List<Text> {
   var folders = List<Text>()
-  for name in folder.list_names() {
+  state = state_of(folder)
+  for name in state.entries {
     below = names.join(path, name)
     if @visit(folder, name, below) { folders.push(below) }
   }
 
+  @folders[path] = state
   folders
 }
 
@@ -69,8 +90,30 @@ pub fn Listing.add_tree(edit self, top: io.Folder, path: Str, before_listing: fn
   }
 }
 
+// Returns whether a folder that was listed has gained, lost or renamed anything since.
+pub fn Listing.has_changed(self, top: io.Folder, folder: Str) -> Bool {
+  earlier = @folders.get(folder) else return false
+  now = (if folder.is_empty() { state_of(top) } else { state_of(top.subfolder(folder)) }) catch _ {
+    return true
+  }
+
+  now != earlier
+}
+
+// Lists every note, with no events to say what has moved meanwhile.
 pub fn list_all(top: io.Folder) -> Listing {
   var listing = Listing {}
   listing.add_tree(top, "", _ => {})
+
+  // A note that's being moved back and forth only shows in a folder's times once the clock ticks.
+  now = Clock.now()
+  if listing.folders.any((_, state) => state.stamp.is_fresh(now)) {
+    _ = tasks.sleep(versions.usual_tick)
+  }
+
+  for folder in listing.folders.keys() {
+    if listing.has_changed(top, folder) { listing.skipped.push(moving(folder)) }
+  }
+
   listing
 }

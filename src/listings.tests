@@ -1,3 +1,4 @@
+import sim
 import system { FakeDisk }
 
 fn disk_with_notes() -> FakeDisk {
@@ -33,4 +34,18 @@ test "links aren't followed" {
 test "a folder that can't be read is named, and the rest is listed" {
   file_details.chmod("work/old", 0)
   expect listed("") == "a work/b (work/old: access is denied)"
+}
+
+test "a note that keeps moving isn't passed over because it moved twice in one tick of the clock" {
+  sim.set_max_delay(0ms)
+  _ = tasks.sleep(50ms)
+  io.rename("a", "work/a")
+  listing = tasks.cancel_when(
+    () => list_all(io.Folder.open_to_read(".")),
+    () => while tasks.sleep(1ms) is :woke {
+      io.rename("work/a", "a", durable: false) catch _ {}
+      io.rename("a", "work/a", durable: false) catch _ {}
+    },
+  )
+  expect listing.skipped.has(moving("work"))
 }

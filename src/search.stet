@@ -7,7 +7,7 @@ import ./listings { Skipped }
 import ./names { NotePath }
 import ./queries { Line, Query }
 import ./ranking { Ranking }
-import ./versions { Fingerprint, Known, Refusal, Version }
+import ./versions { Fingerprint, Identity, Known, Refusal, Version }
 import ./words
 
 const patience = 3s  // How long a search waits, in all, for saves that are under way.
@@ -16,7 +16,12 @@ const max_attempts = 3
 
 // A note that has to be read directly, and its last indexed version. If it may be open and growing,
 // `latest` is all of it that the watcher has just found to be whole.
-pub data Unindexed { path: NotePath, indexed: Fingerprint?, latest: Fingerprint? = none }
+pub data Unindexed {
+  path: NotePath,
+  identity: Identity,
+  indexed: Fingerprint?,
+  latest: Fingerprint? = none,
+}
 
 fn Unindexed.known(self) -> Known {
   if @latest is some(version) { return :latest(version) }
@@ -113,6 +118,7 @@ fn Attempt.find_results(
   var ranked = copy shortlist.ranking
   for note in shortlist.unindexed {
     version = @read(top, note.path, note.known()) else continue
+    if version.stamp.identity != note.identity { @has_lost_note = true }
     tally = query.tally(version.text)
     proof queries.tally_decides(query, words.split(version.text), tally)
     ranked.add(note.path, version.fingerprint, tally)
@@ -128,6 +134,7 @@ fn Attempt.find_results(
 
     if hits.size == limit { break }
     version = @read(top, candidate.path, :latest(candidate.fingerprint)) else continue
+    if version.fingerprint != candidate.fingerprint { @has_lost_note = true }
     lines = query.matching_lines(version.text) else continue
     hits.push(Hit { path: candidate.path, lines })
   }
@@ -135,8 +142,8 @@ fn Attempt.find_results(
   Results { hits, skipped: @skipped }
 }
 
-// Returns the best `limit` notes, or all of them. If a note vanishes meanwhile, it may have been
-// moved, so the search starts again from a new shortlist.
+// Returns the best `limit` notes, or all of them. If a note vanishes or is replaced meanwhile, it
+// may have been moved, so the search starts again from a new shortlist.
 pub fn run(
   top: io.Folder,
   query: Query,
@@ -154,7 +161,8 @@ pub fn run(
   var attempts = 0
   loop {
     shortlist = make_shortlist()
-    var attempt = Attempt { skipped: shortlist.skipped }
+    has_lost_note = shortlist.skipped.any(skipped => skipped.is_moving)
+    var attempt = Attempt { skipped: shortlist.skipped, has_lost_note }
     results = attempt.find_results(top, query, shortlist, limit)
     attempts += 1
     if not attempt.has_lost_note or attempts == max_attempts { return results }

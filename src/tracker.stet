@@ -73,6 +73,7 @@ fn Tracker.rescan(edit self, top: io.Folder, tops: Set<Text>) -> Bool {
   for skipped in listing.skipped { _ = @unreported.add(skipped.path) }
   for (folder, failure) in unwatched {
     _ = @unreported.add(folder)
+    if listing.has_changed(top, folder) { @changes.record_move(folder) }
     @warn_of_unwatched(failure)
   }
 
@@ -99,21 +100,26 @@ fn Tracker.warn_of_unwatched(edit self, failure: io.Error) {
   Log.line("notesearch: searches will be slower until fs.inotify.max_user_watches is raised")
 }
 
-fn Tracker.apply_changes(edit self, top: io.Folder) {
+// Returns the paths that it listed again.
+fn Tracker.apply_changes(edit self, top: io.Folder) -> Set<Text> {
   touched = @changes.take_touched()
   for path in touched {
     if NotePath.of(path) is some(note) { @index.distrust(note) }
   }
 
-  tops = touched.union(@unreported)
-  if tops.is_empty() { return }
+  var tops = touched.union(@unreported)
+  if tops.is_empty() { return tops }
 
   // A new hard link may be to any note, whose own folder isn't told of it.
   has_new_link = @rescan(top, tops)
-  if has_new_link and not tops.has("") { _ = @rescan(top, Set.of([""])) }
+  if has_new_link and not tops.has("") {
+    tops = Set.of([""])
+    _ = @rescan(top, tops)
+  }
 
   // Whatever a new file's first writer adds counts as growth.
   for path in @changes.take_new_files() { @set_baseline(path, versions.fingerprint_of([])) }
+  tops
 }
 
 // Makes every note that was changed before this call wait to be indexed.
@@ -125,10 +131,19 @@ pub fn Tracker.refresh(edit self) {
 
   // A note that's moved during a rescan can slip through it, so look again at what has changed
   // meanwhile. The limit keeps a busy writer from holding up a search.
+  var listed = Set<Text>()
   for _ in 0..max_rescans {
-    @apply_changes(top)
+    listed = @apply_changes(top)
     @changes.catch_up()
-    if not @changes.has_touched() { break }
+    if not @changes.has_touched() { return }
+  }
+
+  // A note that was moved from anywhere else is still in the index, under its old path.
+  for from in @changes.moved {
+    moved = Set.of([copy from])
+    if names.is_within(from, listed) or listed.any(path => names.is_below(path, moved)) {
+      @skipped.push(listings.moving(from))
+    }
   }
 }
 

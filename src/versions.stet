@@ -52,6 +52,7 @@ pub Refusal is Shown {
   }
 }
 
+pub const usual_tick = 20ms   // The most that a disk's clock takes to move on, unless it's coarse.
 const text_test_bytes = 8192  // A file with a zero byte this near its start isn't text.
 const writer_pause = 1s       // A writer that has been quiet this long isn't in a burst of writes.
 
@@ -80,13 +81,16 @@ fn Fingerprint.is_start_of(self, contents: [u8]) -> Bool {
 // Two writes within one tick of the disk's clock leave the same stamp. A time in whole seconds
 // gives away a coarse clock, such as FAT's.
 fn clock_tick(time: FileTime) -> Duration {
-  if time.subsecond_nanos == 0 { 2s } else { 20ms }
+  if time.subsecond_nanos == 0 { 2s } else { usual_tick }
 }
 
 // A time in the future, as after the clock was put back, isn't recent.
 fn is_recent(time: FileTime, now: Moment, span: Duration) -> Bool {
   now - span < time.moment() < now + span
 }
+
+// Returns whether a write at `now` could leave the file with this same stamp.
+pub fn Stamp.is_fresh(self, now: Moment) -> Bool { is_recent(@changed, now, clock_tick(@changed)) }
 
 // Whether any program has the file open for writing. Linux only tells its owner, on a local disk.
 type Writer = absent | present | unknown
@@ -132,7 +136,7 @@ fn whole_part(contents: [u8], known: Known, writer: Writer, age: Age) -> [u8] {
 }
 
 fn age_of(stamp: Stamp, now: Moment) -> Age {
-  if is_recent(stamp.changed, now, clock_tick(stamp.changed)) { return :this_tick }
+  if stamp.is_fresh(now) { return :this_tick }
   if is_recent(stamp.changed, now, writer_pause) { :recent } else { :quiet }
 }
 
