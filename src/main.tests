@@ -530,3 +530,24 @@ test "however a note is moved during a search, it's found once" {
     expect result.exit_code == 0 and result.stdout.count("green tea") == 1
   })
 }
+
+fn time_of(work: fn()) -> Duration {
+  started = Clock.monotonic()
+  work()
+  Clock.monotonic() - started
+}
+
+test "a search's 3 seconds for saves count all of the time that it waits" {
+  with_notes(() => {
+    sim.set_max_delay(0ms)
+    write_file("notes/a", "eggs")
+    time = tasks.cancel_when(
+      () => time_of(() => expect find("eggs").stderr.contains("skipped a: it keeps changing")),
+      () => while tasks.sleep(5ms) is :woke {
+        write_file("notes/a", "eggs")
+        write_file("notes/work/{Clock.now().ms()}", "")
+      },
+    )
+    expect 3s <= time < 4s
+  })
+}
