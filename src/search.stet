@@ -36,14 +36,15 @@ pub Shortlist is Bytes
 pub data Hit { path: NotePath, lines: List<Line> }
 pub data Results { hits: List<Hit>, skipped: List<Skipped> }
 
-type Attempt { skipped: List<Skipped>, waited: Duration = 0s, has_lost_note: Bool = false }
+type Attempt { skipped: List<Skipped>, waited: Duration, has_lost_note: Bool }
 
 fn Attempt.read_patiently(edit self, top: io.Folder, path: NotePath, known: Known) -> Version {
   loop {
+    started = Clock.monotonic()
     return versions.read(top, path, known) catch why {
       if why is not :changing or @waited >= patience { fail why }
       if tasks.sleep(retry_delay) is not :woke { fail why }
-      @waited += retry_delay
+      @waited += Clock.monotonic() - started
       continue
     }
   }
@@ -158,13 +159,14 @@ pub fn run(
       and shortlist.skipped.is_prefix_of(result.skipped)
   }
 
-  var attempts = 0
+  var attempts = 0, waited = 0s
   loop {
     shortlist = make_shortlist()
     has_lost_note = shortlist.skipped.any(skipped => skipped.is_moving)
-    var attempt = Attempt { skipped: shortlist.skipped, has_lost_note }
+    var attempt = Attempt { skipped: shortlist.skipped, waited, has_lost_note }
     results = attempt.find_results(top, query, shortlist, limit)
     attempts += 1
+    waited = attempt.waited
     if not attempt.has_lost_note or attempts == max_attempts { return results }
   }
 }
