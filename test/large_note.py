@@ -39,6 +39,38 @@ def check_patience():
     assert elapsed < 10, elapsed
 
 
+def settle():
+    deadline = time.monotonic() + 20
+    while ", 0 waiting" not in run("status", NOTES).stdout:
+        assert time.monotonic() < deadline, "the index never settled"
+        time.sleep(0.05)
+
+
+def peak_memory(process):
+    status = Path(f"/proc/{process.pid}/status").read_text()
+    return int(status.split("VmHWM:")[1].split()[0])
+
+
+def check_memory():
+    """The watcher doesn't keep every version that it has indexed."""
+    log = NOTES / "log"
+    log.write_text(LINE * 50_000)
+    watcher = subprocess.Popen([PROGRAM, "watch", NOTES])
+    try:
+        peaks = []
+        for entry in range(40):
+            settle()
+            peaks.append(peak_memory(watcher))
+            with open(log, "a") as file:
+                file.write(f"entry {entry}\n")
+        assert peaks[-1] < 1.5 * peaks[9], peaks
+        assert run("search", NOTES, "entry 0", "entry 39").returncode == 0
+    finally:
+        watcher.terminate()
+        watcher.wait()
+
+
 os.environ["XDG_CACHE_HOME"] = os.path.abspath("cache")
 NOTES.mkdir()
 check_patience()
+check_memory()
