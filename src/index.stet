@@ -210,6 +210,9 @@ pub fn Index.put(edit self, path: NotePath, version: Version) {
 
 pub fn Index.size(self) -> Size { @notes.size }
 
+// Counts the words that it holds, including those of versions that no note has any more.
+pub fn Index.entry_count(self) -> Int { @postings.size() }
+
 pub fn Index.waiting(self) -> List<NotePath> {
   @notes.filter_map((path, note) => if note.is_current { none } else { copy path })
 }

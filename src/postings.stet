@@ -47,6 +47,9 @@ pub Postings is Bytes
 
 pub fn Postings.new() -> Postings { Postings {} }
 
+// Counts the words of all of its versions.
+pub fn Postings.size(self) -> Int { @places.map((_, places) => Int(places.size)).sum() }
+
 // Adds a version's words, and returns its number. A version that it replaces keeps its places until
 // the next `keep_only`, so an edit costs only as much as the note is long.
 pub fn Postings.add(edit self, text: [Word]) -> VersionId {
