@@ -213,6 +213,11 @@ pub fn Index.size(self) -> Size { @notes.size }
 // Counts the words that it holds, including those of versions that no note has any more.
 pub fn Index.entry_count(self) -> Int { @postings.size() }
 
+// Returns whether compacting would free more than half of it.
+pub fn Index.is_mostly_stale(self) -> Bool {
+  @entry_count() > 2 * @notes.map((_, note) => Int(note.indexed?.word_count else 0)).sum()
+}
+
 pub fn Index.waiting(self) -> List<NotePath> {
   @notes.filter_map((path, note) => if note.is_current { none } else { copy path })
 }

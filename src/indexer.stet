@@ -66,6 +66,12 @@ fn Indexer.index_for_a_slice(edit self) {
   }
 }
 
+fn Indexer.advance_round(edit self, now: MonotonicTime) {
+  if @backlog.is_empty() { @start_round(now) }
+  if not @backlog.is_empty() { @index_for_a_slice() }
+  if @backlog.is_empty() and @tracker.index.is_mostly_stale() { @tracker.index.compact() }
+}
+
 // A failure is only logged, since searches work without a saved index.
 pub fn Indexer.save(edit self) {
   if not @tracker.is_unsaved { return }
@@ -81,8 +87,7 @@ pub fn Indexer.save(edit self) {
 // Does a little of whatever is due.
 pub fn Indexer.work(edit self) {
   now = Clock.monotonic()
-  if @backlog.is_empty() and now >= @next_round { @start_round(now) }
-  if not @backlog.is_empty() { @index_for_a_slice() }
+  if not @backlog.is_empty() or now >= @next_round { @advance_round(now) }
   if @tracker.changes.has_touched() { @schedule_round() }
   if @backlog.is_empty() and now >= @next_save { @save() }
 }
