@@ -12,6 +12,10 @@ test keys {
   "a \u{301}b"            => "a|b"
   "去東京tower"           => "去|東|京|tower"
   "か\u{3099}き"          => "が|き"
+  "ユーザーID"            => "ユ|ー|ザ|ー|id"
+  "コーヒー2杯"           => "コ|ー|ヒ|ー|2|杯"
+  "二〇二七"              => "二|〇|二|七"
+  "葛\u{e0100}飾"         => "葛|飾"
   "हिन्दी भाषा"            => "हिन्दी|भाषा"
 }
 
