@@ -37,3 +37,28 @@ test "each line of a text has the words that are said to be on it" (parts: List<
 
   expect split(text) == expected
 }
+
+// The characters that have a Unicode property.
+fn characters(property: Str) -> Set<Char> {
+  ranges = unicode.property_ranges(property) else panic("there's such a property")
+  var found = Set<Char>()
+  for range in ranges.chunks(2) {
+    for code in range[0]..=range[1] { _ = found.add(Char.of(u32(code)) else panic("it's valid")) }
+  }
+
+  found
+}
+
+test "every letter and numeral that's only written without spaces is a word by itself" {
+  script = each("Han", "Bopomofo", "Hiragana", "Katakana", "Thai", "Lao", "Khmer", "Myanmar")
+  for c in characters("scx={script}").difference(characters("scx=Latin")) {
+    if not unicode.is_letter(c) and unicode.category(c) is not :letter_number { continue }
+    expect keys("a{c}1") == "a|{unicode.name_key("{c}")}|1"
+  }
+}
+
+test "choosing a character's shape doesn't change which word it is" {
+  for c in characters("Variation_Selector").difference(characters("Mongolian")) {
+    expect keys("葛{c}飾") == "葛|飾"
+  }
+}
