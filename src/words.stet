@@ -16,13 +16,24 @@ fn role_of(c: Char) -> Role {
     return if c is 'a'..='z' | 'A'..='Z' | '0'..='9' { :joins } else { :separates }
   }
 
-  if unicode.category(c) is :nonspacing_mark | :spacing_mark | :enclosing_mark { return :decorates }
-  if not unicode.is_letter(c) and not unicode.is_digit(c) { return :separates }
-  if unicode.script(c) is :han | :hiragana | :katakana | :thai | :lao | :khmer | :myanmar {
-    return :stands_alone
+  // These only choose a shape for the character before them.
+  if c is '\u{fe00}'..='\u{fe0f}' | '\u{e0100}'..='\u{e01ef}' { return :separates }
+
+  category = unicode.category(c)
+  if category is :nonspacing_mark | :spacing_mark | :enclosing_mark { return :decorates }
+  if unicode.is_letter(c) or unicode.is_digit(c) {
+    return if is_unspaced(c) { :stands_alone } else { :joins }
   }
 
-  :joins
+  if category is :letter_number and is_unspaced(c) { :stands_alone } else { :separates }
+}
+
+// Unicode gives some Japanese letters no script, such as the ー that both kana use.
+fn is_unspaced(c: Char) -> Bool {
+  script = unicode.script(c)
+  c is '〆' | '〱'..='〵' | '〼' | 'ー' | 'ｰ' | '\u{ff9e}' | '\u{ff9f}'
+    or script is :han | :bopomofo | :hiragana | :katakana
+    or script is :thai | :lao | :khmer | :myanmar
 }
 
 fn key_of(word: Str) -> Text {
