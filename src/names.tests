@@ -19,6 +19,11 @@ test "editors' files are left out, in any folder, and so is all that's below suc
     ".goutputstream-X1Y2Z3",
     ".~lock.plan.txt#",
     "plan.txt.kate-swp",
+    "plan.md.crswap",     // Editors that run in Chrome.
+    "plan.mdX1y2Z3.bck",  // Helix.
+    "plan.md.vsctmp",     // VS Code.
+    "ed.hup",
+    "DEADJOE",
     ".git",
   )
   expect not is_searched(each("{name}", "work/{name}", "{name}/plan.txt"))
