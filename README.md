@@ -16,7 +16,7 @@ Build it with `stet release -o out/notesearch`, and put out/ on your PATH.
 - **A note matches if it has every term.** A term of several words is a phrase, which may run across lines. Case and punctuation are ignored, and accents aren't. The best matches come first (by BM25), and `-n 10` lists only ten.
 - **A search exits** with 0 if it found something, 1 if it didn't, and 2 after an error or if it had to skip a note, which it names.
 - **The watcher is optional.** Without one, a search checks the saved index against the folder and gives the same results, more slowly, except that it skips an open note that has grown. The index is in `$XDG_CACHE_HOME/notesearch` or `~/.cache/notesearch`, and can be deleted while no watcher runs.
-- **Left out** are symbolic links, files that aren't text, and files and folders named `.*`, `*~` or `#*#`, or ending in .swa to .swp, .swx, .swpx, .swap, .kate-swp, .bak, .bkp, .backup, .orig, .save, .autosave, .tmp or JetBrains' `___jb_tmp___`, `___jb_old___` and `___jb_bak___`. Those endings may be in capitals, or have a number after them, as in plan.save.2.
+- **Left out** are symbolic links, files that aren't text, and files and folders named `.*`, `*~` or `#*#`, or ending in .swa to .swp, .swx, .swpx, .swap, .kate-swp, .crswap, .bak, .bck, .bkp, .backup, .orig, .save, .autosave, .hup, .tmp, .vsctmp, `DEADJOE` or JetBrains' `___jb_tmp___`, `___jb_old___` and `___jb_bak___`. Those endings may be in either case, or have a number after them, as in plan.save.2.
 
 On 20,000 notes (37 MB), the first index takes a second and the watcher keeps about 80 MB. A search takes 2 ms for a rare word, and 20 ms for the ten best notes with a common one. Each note is read whole, and indexing it briefly takes about 15 times its size in memory.
 

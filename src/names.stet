@@ -18,13 +18,18 @@ spec fn has_listed_ending(name: [u8]) -> Bool {
     or name.ends_with(".swpx")
     or name.ends_with(".swap")
     or name.ends_with(".kate-swp")
+    or name.ends_with(".crswap")
     or name.ends_with(".bak")
+    or name.ends_with(".bck")
     or name.ends_with(".bkp")
     or name.ends_with(".backup")
     or name.ends_with(".orig")
     or name.ends_with(".save")
     or name.ends_with(".autosave")
+    or name.ends_with(".hup")
     or name.ends_with(".tmp")
+    or name.ends_with(".vsctmp")
+    or name.ends_with("deadjoe")
     or name.ends_with("___jb_tmp___")
     or name.ends_with("___jb_old___")
     or name.ends_with("___jb_bak___")
