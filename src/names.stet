@@ -5,8 +5,8 @@
 pub type NotePath = Text where is_searched(it)
 
 const backup_endings: List<Text> = [
-  ".autosave", ".backup", ".bak", ".bkp", ".kate-swp", ".orig", ".save", ".swap", ".tmp",
-  "___jb_bak___", "___jb_old___", "___jb_tmp___",
+  ".autosave", ".backup", ".bak", ".bck", ".bkp", ".crswap", ".hup", ".kate-swp", ".orig", ".save",
+  ".swap", ".tmp", ".vsctmp", "___jb_bak___", "___jb_old___", "___jb_tmp___", "deadjoe",
 ]
 
 // README.md's list of endings, for a name in lowercase. It's kept apart from the code's own list,
