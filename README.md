@@ -18,7 +18,7 @@ Build it with `stet release -o out/notesearch`, and put out/ on your PATH.
 - **The watcher is optional.** Without one, a search checks the saved index against the folder and gives the same results, more slowly, except that it skips an open note that has grown. The index is in `$XDG_CACHE_HOME/notesearch` or `~/.cache/notesearch`, and can be deleted while no watcher runs.
 - **Left out** are symbolic links, files that aren't text, and files and folders named `.*`, `*~` or `#*#`, or ending in .swa to .swp, .swx, .swpx, .swap, .kate-swp, .crswap, .bak, .bck, .bkp, .backup, .orig, .save, .autosave, .hup, .tmp, .vsctmp, `DEADJOE` or JetBrains' `___jb_tmp___`, `___jb_old___` and `___jb_bak___`. Those endings may be in either case, or have a number after them, as in plan.save.2.
 
-On 20,000 notes (37 MB), the first index takes a second and the watcher keeps about 80 MB. A search takes 2 ms for a rare word, and 20 ms for the ten best notes with a common one. Each note is read whole, and indexing it briefly takes about 15 times its size in memory.
+On 20,000 notes (37 MB), the first index takes a second and the watcher keeps about 80 MB. A search takes 2 ms for a rare word, and 20 ms for the ten best notes with a common one. Each note is read whole, and indexing it briefly takes about 15 times its size in memory, or about 40 if it keeps changing.
 
 ## How it stays current
 Before it answers, the watcher puts a marker in its inotify queue and reads up to it, so it knows of every earlier save (src/changes.stet). It lists the paths that changed, and recognizes moved files by their inodes (src/index.stet). A restart does the same for the whole folder. The index only proposes notes: each result is matched again, and gets its lines, from one read of the file (src/search.stet), which is refused if a save may be under way (src/versions.stet).
@@ -30,12 +30,12 @@ The proofs are about calls that return. They take a text's words to be whatever 
 
 | Rule | Proved | Only tested |
 |-|-|-|
-| A fresh save is found | The watcher makes its list only after it has caught up on events, and the list has every waiting note. Recording an event about a note in a watched folder marks its path, and a note that's listed with a new size or time waits. A search reads every waiting note. Without `-n`, a waiting or proposed note is a result unless a read of it failed or lacked a term. The rule for reading accepts all of a note that's known to be closed, unless it changed in the last tick of the disk's clock | That the marker comes after every earlier event, that marked paths are listed again, that listings are complete, and that a growing log is found |
-| Versions aren't mixed | A result's lines all come from one read, whose text has every term. From a note that Linux says is open for writing, a search takes only contents with the hash of a version that it was told is whole. The watcher takes more only after a baseline that's intact, and that's still there once it has caught up on events. Any event about the note but a write or a change of metadata ends its baseline. In the index, a phrase never goes on in another version | That only whole versions become baselines or are passed to a search, that Linux's answer is taken at the right time, that moved folders and hard links end baselines, and noticing a change during the read. These are tried with races, random writers and real files. NOTES.md has this rule's two gaps |
-| No swap or backup files | A path is refused exactly if one of its names is in the list above. A .txt or .md name that isn't hidden is accepted. That each result's path passes is checked at run time | |
+| A fresh save is found | The watcher makes its list only after it has caught up on events, and the list has every waiting note. Recording an event about a note in a watched folder marks its path, and a note that's listed waits if it has a new size or time, or was open when it was indexed. A search reads every waiting note. Without `-n`, a waiting or proposed note is a result unless a read of it failed or lacked a term. The rule for reading accepts all of a note that's known to be closed, unless it changed in the last tick of the disk's clock | That the marker comes after every earlier event, that marked paths are listed again, that listings are complete, that a note which is moved during a search is found, and that a growing log is found |
+| Versions aren't mixed | A result's lines all come from one read, whose text has every term. From a note that Linux says is open for writing, a search takes only contents with the hash of a version that it was told is whole. The watcher takes more only after a baseline that's intact, and that's still there once it has caught up on events. Any event about the note but a write or a change of metadata ends its baseline. In the index, a phrase never goes on in another version | That only whole versions become baselines or are passed to a search, that Linux's answer is taken at the right time and is about the file that's read, that moved folders and hard links end baselines, and noticing a change during the read. These are tried with races, random writers and real files. NOTES.md has this rule's two gaps |
+| No swap or backup files | A path is refused exactly if one of its names is in the list above. A .txt or .md name that isn't hidden is accepted. That each result's path passes is checked at run time | That the list has the names that editors use |
 | Settled results equal a new index's | Edits, moves, removals and compacting leave each note in the index exactly the words of its own version. The index proposes exactly the indexed notes that match, with the counts that reading them would give. So two indexes that are current for the same versions propose the same notes with the same counts. This supposes that versions with the same SHA-256 have the same words | That the index comes to have the versions that are on the disk, and survives being saved. Against a model, with random edits, moves and restarts. With kills, power cuts and disk faults in simulation. With real inotify, including an overflow, and on 20,000 notes |
 | A move changes only the path | Updating paths touches no word or position, and a file keeps its entries if its old and new paths are listed together. Indexing a note whose contents haven't changed touches none either | That a move has both paths listed together |
-| A skipped note is named | The results name every note that the search's last attempt failed to read, and all that its list says were skipped. There are as many messages as those, and if there are any, it exits with 2 | That a listing reports what it can't look at, and the messages' words. Tried on unreadable, half-written and ever-changing notes |
+| A skipped note is named | The results name every note that the search's last attempt failed to read, and all that its list says were skipped. There are as many messages as those, and if there are any, it exits with 2 | That a listing reports what it can't look at, and the messages' words. Tried on unreadable, half-written, ever-changing and ever-moving notes |
 | Notes are never changed | Nothing. The program may write only in its cache folder, which is checked at run time | That no command changes a note or its times |
 | The matching lines are shown | They're exactly the lines that have a word of a match, each once and in order, and there's at least one | Which line each word is on |
-| The best come first | Sorting loses and repeats no match | The scores and their order, against BM25's definition, on generated folders and on 20,000 notes |
+| The best come first | Sorting loses and repeats no match | The scores and their order, against BM25's definition, on generated folders and on 20,000 notes. That `-n` keeps the best ones |
