@@ -1,10 +1,7 @@
 # Notes
 
 ## Open questions
-- **Is a note that a program still has open for writing saved?** Linux can't say whether a writer has paused halfway through overwriting it, and the spec forbids mixing versions. So such a note is searched only if it's exactly as it was indexed, or if the watcher has seen it do nothing but grow since it was last whole or was created. Otherwise it's left out until it's closed, and the search says so. That includes a log that was already open when it was first seen, one that grew while no watcher ran, one that has hard links, and one that grew just as it was moved or as another program closed it. Searching growth at all leaves a small gap in rule 2 (the second one below). It also means that while Vim is writing a note's new file, a search sees only the part so far, and doesn't say so. Refusing every open note that has changed would close both, at the cost of open logs.
-- **Which files are notes?** The spec names no extensions, so every regular text file is one, apart from hidden, swap and backup files. README.md lists those names. A real note called `plan.bak` is never found, and an editor that isn't on the list can have its backups shown.
 - **Should a search name the files that it doesn't take for text?** It says nothing of them, since most are pictures. So a note in UTF-16, or with a stray zero byte near its start, is missed in silence, despite rule 6. It could decode UTF-16, or name such a file if it ends in .txt or .md.
-- **Is a minute soon enough for changes that cause no event?** They're listed below, and break rule 1 until then. Checking every note at every search would close most of that, and be nearly as slow as having no watcher.
 - **Should Turkish capitals match?** Case follows Unicode's default rules, so `istanbul` doesn't find İstanbul. Treating İ, I, ı and i as one letter would find it, and would confuse some other Turkish words.
 
 ## Rules that must always hold
@@ -17,13 +14,15 @@
 7. My notes are never changed.
 
 ## Other rules
+- Every regular text file is a note, apart from the hidden, swap and backup names that README.md lists. So a real note called `plan.bak` is never found, and an editor that isn't on the list can have its backups shown.
+- A log stays searchable while it's open and growing. That is, a note that's open for writing is searched if it's exactly as it was indexed, or if the watcher has seen it do nothing but grow since it was last whole or was created. Any other is skipped and named until it's closed. That includes a log that was already open when it was first seen, one that grew while no watcher ran, one that has hard links, and one that grew just as it was moved or as another program closed it.
 - A search waits up to 3 seconds in all for saves that are under way, and then skips those notes.
-- Rule 2 has two gaps, as Linux tells no more. On another user's file or a network disk, it doesn't say whether a note is open, so one counts as saved after a quiet second. And it doesn't say where a note was written. So if text is added to an open note and then overwritten, with no close in between and before the watcher has read it (usually 0.2 s), that counts as growth. So does overwriting a file just after linking it into the folder and removing its other name.
-- Some changes cause no event: those made from another machine, through a mapping that stays open, or through a hard link that has since been made outside the folder or under a name that's left out. Once a minute the watcher compares every note's size and times, and reads again any that was open when it was indexed. It then finds the change, or the note is named as skipped until it's closed.
+- Rule 2 has two gaps, as Linux tells no more. On another user's file or a network disk, it doesn't say whether a note is open, so one counts as saved after a quiet second. And it doesn't say where a note was written. So if text is added to an open note and then overwritten, with no close in between and before the watcher has read it (usually 0.2 s), that counts as growth, which is the accepted price of searching logs. So does overwriting a file just after linking it into the folder and removing its other name.
+- A minute is soon enough for changes that cause no event: those made from another machine, through a mapping that stays open, or through a hard link that has since been made outside the folder or under a name that's left out. Once a minute the watcher compares every note's size and times, and reads again any that was open when it was indexed. It then finds the change, or the note is named as skipped until it's closed.
 - Notes that are known to have hard links, and folders that there's no inotify watch left for, are checked at every search.
 - If a note is moved, removed or replaced during a search, the search starts again. After three tries it names the notes that vanished, and the places where files were moving, as skipped. With no watcher, that's any folder that gained or lost a file, even a hidden one, as it was listed.
 - Vim saves by moving a note away and making a new one. A search in the instant between finds no note there.
-- Asking Linux whether a note is open takes a lease on it for an instant. A program that opens it for writing just then with O_NONBLOCK is told to try again.
+- Asking Linux whether a note is open takes a lease on it for an instant. A program that opens it for writing just then with O_NONBLOCK is told to try again, which is accepted.
 - A search does without a watcher that hasn't answered in 3 seconds. A watcher goes on with its own build's rules until it's restarted.
 - A folder has at most one watcher. It exits with 2 if the folder is moved or removed, or its cache is deleted. `status` exits with 1 if none answers.
 - A search has to name the watched folder itself to use its index. A subfolder is searched directly.
