@@ -551,3 +551,22 @@ test "a search's 3 seconds for saves count all of the time that it waits" {
     expect 3s <= time < 4s
   })
 }
+
+fn utf16(text: Str, is_big_endian: Bool = false) -> List<u8> {
+  var units: List<u16> = [0xfeff], contents = List<u8>()
+  units.extend_utf16(text)
+  for unit in units {
+    if is_big_endian { contents.put_be16(unit) } else { contents.put_le16(unit) }
+  }
+
+  contents
+}
+
+test "a note that Notepad saved as UTF-16 is found" {
+  with_notes(() => {
+    write_file("notes/win.txt", utf16("Oat milk\r\n"))
+    if each(false, true) { _ = start_watcher() }
+    expect find("'oat milk'")
+      == CommandResult { stdout: "win.txt\n  1: Oat milk\nshopping.txt\n  2: Oat milk\n" }
+  })
+}
