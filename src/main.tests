@@ -6,6 +6,7 @@ import tasks
 import server/scenarios {
   CommandResult, HostProcess, main_host, run_command, start_command, wait, write_file,
 }
+import ./helpers { ByteOrder, utf16 }
 
 with scenarios
 
@@ -552,21 +553,35 @@ test "a search's 3 seconds for saves count all of the time that it waits" {
   })
 }
 
-fn utf16(text: Str, is_big_endian: Bool = false) -> List<u8> {
-  var units: List<u16> = [0xfeff], contents = List<u8>()
-  units.extend_utf16(text)
-  for unit in units {
-    if is_big_endian { contents.put_be16(unit) } else { contents.put_le16(unit) }
-  }
-
-  contents
-}
-
 test "a note that Notepad saved as UTF-16 is found" {
   with_notes(() => {
     write_file("notes/win.txt", utf16("Oat milk\r\n"))
     if each(false, true) { _ = start_watcher() }
     expect find("'oat milk'")
       == CommandResult { stdout: "win.txt\n  1: Oat milk\nshopping.txt\n  2: Oat milk\n" }
+  })
+}
+
+type Word = oat | milk | accented | chinese | emoji | line_break
+type Words = List<Word> where it.size <= 12
+
+table spelling(word: Word) -> Str {
+  :oat        => "Oat "
+  :milk       => "milk "
+  :accented   => "café "
+  :chinese    => "上"  // One of its bytes is a line feed's.
+  :emoji      => "🥛"
+  :line_break => "\r\n"
+}
+
+test "a note has the same words, lines and rank in UTF-16 as in UTF-8" (words: Words) {
+  with_notes(() => {
+    text = words.map(word => spelling(word)).join("") + "milk"
+    write_file("notes/a", text)
+    expected = find("milk")
+    write_file("notes/a", utf16(text, each(ByteOrder.all)))
+    expect find("milk") == expected
+    _ = start_watcher()
+    expect find("milk") == expected
   })
 }

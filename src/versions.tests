@@ -1,6 +1,7 @@
 import sim
 import system { FakeDisk }
 import tasks
+import ./helpers { ByteOrder, utf16, utf16_file }
 
 with Fs, Disk, FileInfo, FileControl = FakeDisk.new()
 
@@ -77,6 +78,63 @@ test "a file that isn't text has no words, and bad UTF-8 spoils only itself" {
   expect text_of("picture") == ""
   expect text_of("latin") == "caf\u{fffd} milk"
   expect text_of("long") == long
+}
+
+fn text_in(contents: [u8]) -> Text {
+  io.save("a", contents, durable: false)
+  pause(3s)
+  text_of("a")
+}
+
+type Letter = Char where it != '\u{0}'
+type Half = u16 where 0xd800 <= it <= 0xdfff
+type Piece = letter(Letter) | half_of_pair(Half)
+
+test "UTF-16 reads as it was written, with U+FFFD for what's broken" (
+  pieces: List<Piece>,
+  order: ByteOrder,
+  odd_byte: u8?,
+) {
+  var units = List<u16>(), expected = "", is_after_first_half = false
+  for piece in pieces {
+    match piece {
+      :letter(c) => {
+        units.extend_utf16("{c}")
+        expected.push_char(c)
+      }
+      :half_of_pair(half) => {
+        if is_after_first_half and half >= 0xdc00 { continue }  // That would make a pair.
+        units.push(half)
+        expected.push_char('\u{fffd}')
+      }
+    }
+
+    is_after_first_half = piece is :half_of_pair(0xd800..=0xdbff)
+  }
+
+  var contents = utf16_file(units, order)
+  if odd_byte is some(byte) {
+    contents.push(byte)
+    expected.push_char('\u{fffd}')
+  }
+
+  expect text_in(contents) == expected
+}
+
+test "UTF-16 is text unless a whole character in its first 8 KB is zero" {
+  order = each(ByteOrder.all)
+  for text in ["aĀa", "a".repeat(4095) + "\u{0}"] { expect text_in(utf16(text, order)) == text }
+  for text in ["\u{0}a", "a".repeat(4094) + "\u{0}"] { expect text_in(utf16(text, order)) == "" }
+}
+
+test "an open UTF-16 note is read as far as a UTF-8 one would be" {
+  order = each(ByteOrder.all)
+  file = io.open_to_write("a")
+  file.add(utf16("one two", order))
+  pause(3s)
+  version = fingerprint_of(utf16("one", order))
+  expect text_of("a", :baseline(version)) == "one two" and text_of("a", :latest(version)) == "one"
+  expect text_of("a", :earlier(version)) fails Refusal.held_open
 }
 
 test "only a regular file is a note, and one that can't be read says why" {
