@@ -1,7 +1,7 @@
 # Notes
 
 ## Open questions
-- **Should a search name the files that it doesn't take for text?** It says nothing of them, since most are pictures. So a note in UTF-16, or with a stray zero byte near its start, is missed in silence, despite rule 6. It could decode UTF-16, or name such a file if it ends in .txt or .md.
+- **Should a search name the files that it doesn't take for text?** It says nothing of them, since most are pictures. So a note with a stray zero byte near its start is missed in silence, despite rule 6. It could name such a file if it ends in .txt or .md.
 - **Should Turkish capitals match?** Case follows Unicode's default rules, so `istanbul` doesn't find İstanbul. Treating İ, I, ı and i as one letter would find it, and would confuse some other Turkish words.
 
 ## Rules that must always hold
@@ -12,6 +12,7 @@
 5. Moving a note changes only its path in the index.
 6. If a note couldn't be searched, I'm told.
 7. My notes are never changed.
+8. An index that an earlier build saved gives the same answers as a new one, without my deleting it.
 
 ## Other rules
 - Every regular text file is a note, apart from the hidden, swap and backup names that README.md lists. So a real note called `plan.bak` is never found, and an editor that isn't on the list can have its backups shown.
@@ -28,6 +29,6 @@
 - A search has to name the watched folder itself to use its index. A subfolder is searched directly.
 - The index is saved once it's built, then at most every five minutes, and when the watcher is stopped. A deleted note's words stay in the saved file until then. Only its owner can read it, and a damaged one is reported and built again.
 - A word is a run of letters and digits, so `don't` and `snake_case` are phrases of two. Chinese, Japanese, Thai, Lao, Khmer and Burmese are matched character by character, and variation selectors are ignored. A term with no word in it is an error.
-- Notes are read as UTF-8, and a bad byte separates words. A file with a zero byte in its first 8 KB isn't text, so UTF-16 isn't searched.
+- A bad byte in UTF-8 separates words and is shown as U+FFFD. So does half of a surrogate pair, or an odd last byte, in UTF-16.
 - BM25 uses k1 = 1.2, b = 0.75 and a rarity of ln(1 + (N - n + 0.5) / (n + 0.5)). A phrase counts as one term, a repeated term counts once, and files with no words aren't counted as notes.
 - Paths are shown relative to the folder, and equal scores go by path. A tab is shown as a space, and other control characters as U+FFFD.

@@ -14,6 +14,7 @@ Build it with `stet release -o out/notesearch`, and put out/ on your PATH.
     watching 1 file, 1 waiting to be indexed
 
 - **A note matches if it has every term.** A term of several words is a phrase, which may run across lines. Case and punctuation are ignored, and accents aren't. The best matches come first (by BM25), and `-n 10` lists only ten.
+- **Notes are read as UTF-8,** or as UTF-16 if they begin with its byte order mark, in either order. No other encoding is guessed at. Results are always shown in UTF-8. A file with a zero character in its first 8 KB isn't text.
 - **A search exits** with 0 if it found something, 1 if it didn't, and 2 after an error or if it had to skip a note, which it names.
 - **The watcher is optional.** Without one, a search checks the saved index against the folder and gives the same results, more slowly, except that it skips an open note that has grown. The index is in `$XDG_CACHE_HOME/notesearch` or `~/.cache/notesearch`, and can be deleted while no watcher runs.
 - **Left out** are symbolic links, files that aren't text, and files and folders named `.*`, `*~` or `#*#`, or ending in .swa to .swp, .swx, .swpx, .swap, .kate-swp, .crswap, .bak, .bck, .bkp, .backup, .orig, .save, .autosave, .hup, .tmp, .vsctmp, `DEADJOE` or JetBrains' `___jb_tmp___`, `___jb_old___` and `___jb_bak___`. Those endings may be in either case, or have a number after them, as in plan.save.2.
@@ -26,7 +27,7 @@ Before it answers, the watcher puts a marker in its inotify queue and reads up t
 A note that's open for writing is only read as far as a version that's known to be whole. The watcher can move that point on as a log grows, for as long as its events show that nobody has closed the note (a *baseline*, in src/changes.stet). NOTES.md says what that can't detect.
 
 ## What's proved, and what's tested
-The proofs are about calls that return. They take a text's words to be whatever src/words.stet splits it into, and that's only tested. So is everything that Linux has to do, and the way from one proved part to the next, such as the socket, the saved file and printing.
+The proofs are about calls that return. They take a file's text to be whatever src/encodings.stet makes of it, and its words to be whatever src/words.stet splits that into. Both are only tested. So is everything that Linux has to do, and the way from one proved part to the next, such as the socket, the saved file and printing.
 
 | Rule | Proved | Only tested |
 |-|-|-|

@@ -8,9 +8,9 @@ import sha256
 import unicode
 import ./index { Index }
 
-// An index from a build that splits words differently is no use. Raise the number when that
-// changes.
-const word_rules = "2, Unicode {unicode.version}"
+// An index from a build that reads notes or splits words differently is no use. Raise the number
+// when that changes.
+const word_rules = "3, Unicode {unicode.version}"
 
 data Saved { word_rules: Text, index: Index }
 

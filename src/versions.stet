@@ -6,6 +6,7 @@ import io
 import sha256
 import system { FileTime, FsError }
 import unix
+import ./encodings
 import ./names { NotePath }
 
 // Identifies a file, whatever its name.
@@ -53,7 +54,7 @@ pub Refusal is Shown {
 }
 
 pub const usual_tick = 20ms   // The most that a disk's clock takes to move on, unless it's coarse.
-const text_test_bytes = 8192  // A file with a zero byte this near its start isn't text.
+const text_test_bytes = 8192  // A file with a zero character this near its start isn't text.
 const writer_pause = 1s       // A writer that has been quiet this long isn't in a burst of writes.
 
 pub fn stamp_of(metadata: unix.Metadata) -> Stamp {
@@ -155,7 +156,7 @@ fn read_file(folder: io.Folder, name: Str, known: Known) -> Version {
 
   claim if succeeds and result.text != "" {
     last whole_part(_, _, _, _) returned whole
-      and result.text == whole.utf8_lossy()
+      and result.text == encodings.decode(whole)
       and result.fingerprint == fingerprint_of(whole)
   }
 
@@ -173,7 +174,7 @@ fn read_file(folder: io.Folder, name: Str, known: Known) -> Version {
 
   (is_fresh, is_open) = (age is :this_tick, writer is :present)
   start = file.read_exact(0, min(stamp.size, text_test_bytes)) else fail Refusal.changing
-  if start.has(0) {
+  if encodings.has_zero_character(start) {
     return Version { stamp, fingerprint: fingerprint_of([]), text: "", is_fresh, is_open }
   }
 
@@ -185,7 +186,8 @@ fn read_file(folder: io.Folder, name: Str, known: Known) -> Version {
 
   contents = start + rest
   whole = whole_part(contents, known, writer, age)
-  Version { stamp, fingerprint: fingerprint_of(whole), text: whole.utf8_lossy(), is_fresh, is_open }
+  text = encodings.decode(whole)
+  Version { stamp, fingerprint: fingerprint_of(whole), text, is_fresh, is_open }
 }
 
 // Returns whether a failure only means that what was at the path is no longer there.
