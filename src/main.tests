@@ -585,3 +585,42 @@ test "a note has the same words, lines and rank in UTF-16 as in UTF-8" (words: W
     expect find("milk") == expected
   })
 }
+
+const crashed = "Monday\n\u{0}\u{0}\u{0}\u{0}Tuesday dentist\n"
+
+fn not_text(path: Str) -> Text { "notesearch: skipped {path}: it isn't text\n" }
+
+test "a .md or .txt file that isn't text is named, and the others are still searched" {
+  with_notes(() => {
+    (path, contents) = each(
+      ("crash.md", crashed),
+      ("old/LIST.TXT", "E\u{0}g\u{0}g\u{0}s\u{0}"),
+      ("zero.txt", "\u{0}"),
+    )
+    write_file("notes/plan.md", "Call the dentist\n")
+    write_file("notes/short.md", "Dentist\n")
+    io.make_folders("notes/old")
+    io.Folder.open_to_edit("notes").save(path, contents)
+    if each(false, true) { _ = start_watcher() }
+
+    (best, stderr) = ("short.md\n  1: Dentist\n", not_text(path))
+    expect find("dentist")
+      == CommandResult { exit_code: 2, stdout: "{best}plan.md\n  1: Call the dentist\n", stderr }
+    expect find("dentist -n 1") == CommandResult { exit_code: 2, stdout: best, stderr }
+    expect find("zebra") == CommandResult { exit_code: 2, stderr }
+  })
+}
+
+test "empty notes, and other files that aren't text, aren't named" {
+  with_notes(() => {
+    write_file("notes/photo.png", "PNG\u{0}dentist")
+    write_file("notes/crash.md.bak", crashed)
+    write_file("notes/.crash.md", crashed)
+    write_file("notes/.trash/crash.txt", crashed)
+    write_file("notes/folder.md/cmd", crashed)
+    write_file("notes/empty.md", "")
+    write_file("notes/plan.md", "Call the dentist\n")
+    if each(false, true) { _ = start_watcher() }
+    expect find("dentist") == CommandResult { stdout: "plan.md\n  1: Call the dentist\n" }
+  })
+}
