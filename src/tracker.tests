@@ -148,11 +148,13 @@ test "a folder that's put in place of the whole one is followed" {
   expect tracker.paths_with("oat") == "b"
 }
 
-table Name | text: Str | is_note: Bool {
-  first    | "a"       | true
-  second   | "b"       | true
-  backup   | "a~"      | false
-  swap     | ".a.swp"  | false
+table Name | text: Str | is_note: Bool | should_be_text: Bool {
+  plain    | "a"       | true          | false
+  markdown | "b.md"    | true          | true
+  capitals | "C.TXT"   | true          | true
+  backup   | "b.md~"   | false         | false
+  swap     | ".a.swp"  | false         | false
+  hidden   | ".b.md"   | false         | false
 }
 
 table Shelf | text: Str | is_searched: Bool {
@@ -166,6 +168,8 @@ table Contents | text: Str {
   soy          | "soy milk"
   reversed     | "milk oat"
   both         | "soy oat milk"
+  empty        | ""
+  damaged      | "\u{0}oat milk"
 }
 
 data Spot { shelf: Shelf, name: Name }
@@ -224,12 +228,15 @@ fn apply(step: Step, edit model: Map<Spot, Contents>) {
 const phrases: List<Text> = ["milk", "oat milk", "soy"]
 
 fn Tracker.check_against(edit self, model: Map<Spot, Contents>) {
+  notes = model.filter((spot, _) => spot.shelf.is_searched and spot.name.is_note)
+  named = notes.filter((spot, contents) => contents is :damaged and spot.name.should_be_text)
   for phrase in phrases {
-    expected = model.filter((spot, contents) => {
-      spot.shelf.is_searched and spot.name.is_note and contents.text.contains(phrase)
-    })
-
-    expect @paths_with(phrase) == expected.map((spot, _) => spot.path()).sorted().join(" ")
+    found =
+      notes.filter((_, contents) => contents is not :damaged and contents.text.contains(phrase))
+    results = @find(phrase)
+    expect results.hits.map(hit => "{hit.path}").sorted()
+      == found.map((spot, _) => spot.path()).sorted()
+    expect skipped_paths(results).sorted() == named.map((spot, _) => spot.path()).sorted()
   }
 }
 
@@ -501,4 +508,15 @@ test "reading an open note again doesn't have the index saved again" {
   tracker.settle()
   expect tracker.index.waiting() == [] and not tracker.is_unsaved
   file.close()
+}
+
+test "an open note doesn't pass for an empty one because it wasn't text before" {
+  var tracker = start_tracker()
+  write("a.md", "\u{0}oat")
+  tracker.settle()
+  file = io.open_to_write("notes/a.md")
+  file.resize(0)
+  expect skipped_paths(tracker.find("oat")) == ["a.md"]
+  file.close()
+  expect tracker.paths_with("oat") == ""
 }
