@@ -1,7 +1,6 @@
 # Notes
 
 ## Open questions
-- **Should a search name the files that it doesn't take for text?** It says nothing of them, since most are pictures. So a note with a stray zero byte near its start is missed in silence, despite rule 6. It could name such a file if it ends in .txt or .md.
 - **Should Turkish capitals match?** Case follows Unicode's default rules, so `istanbul` doesn't find İstanbul. Treating İ, I, ı and i as one letter would find it, and would confuse some other Turkish words.
 
 ## Rules that must always hold
@@ -10,7 +9,7 @@
 3. Editors' swap and backup files never appear in results.
 4. Once my edits and moves have settled, the matches are exactly those that a new index would give, even if the watcher was stopped or killed meanwhile.
 5. Moving a note changes only its path in the index.
-6. If a note couldn't be searched, I'm told.
+6. If a note couldn't be searched, I'm told, with or without a watcher. A .txt or .md file is a note even if it isn't text.
 7. My notes are never changed.
 8. An index that an earlier build saved gives the same answers as a new one, without my deleting it.
 

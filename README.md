@@ -16,8 +16,9 @@ Build it with `stet release -o out/notesearch`, and put out/ on your PATH.
 - **A note matches if it has every term.** A term of several words is a phrase, which may run across lines. Case and punctuation are ignored, and accents aren't. The best matches come first (by BM25), and `-n 10` lists only ten.
 - **Notes are read as UTF-8,** or as UTF-16 if they begin with its byte order mark, in either order. No other encoding is guessed at. Results are always shown in UTF-8. A file with a zero character in its first 8 KB isn't text.
 - **A search exits** with 0 if it found something, 1 if it didn't, and 2 after an error or if it had to skip a note, which it names.
+- **A .txt or .md file that isn't text** is skipped and named by every search, until it's mended, removed or renamed. Those endings may be in either case. An empty file is text.
 - **The watcher is optional.** Without one, a search checks the saved index against the folder and gives the same results, more slowly, except that it skips an open note that has grown. The index is in `$XDG_CACHE_HOME/notesearch` or `~/.cache/notesearch`, and can be deleted while no watcher runs.
-- **Left out** are symbolic links, files that aren't text, and files and folders named `.*`, `*~` or `#*#`, or ending in .swa to .swp, .swx, .swpx, .swap, .kate-swp, .crswap, .bak, .bck, .bkp, .backup, .orig, .save, .autosave, .hup, .tmp, .vsctmp, `DEADJOE` or JetBrains' `___jb_tmp___`, `___jb_old___` and `___jb_bak___`. Those endings may be in either case, or have a number after them, as in plan.save.2.
+- **Left out** are symbolic links, other files that aren't text, and files and folders named `.*`, `*~` or `#*#`, or ending in .swa to .swp, .swx, .swpx, .swap, .kate-swp, .crswap, .bak, .bck, .bkp, .backup, .orig, .save, .autosave, .hup, .tmp, .vsctmp, `DEADJOE` or JetBrains' `___jb_tmp___`, `___jb_old___` and `___jb_bak___`. Those endings may be in either case, or have a number after them, as in plan.save.2.
 
 On 20,000 notes (37 MB), the first index takes a second and the watcher keeps about 80 MB. A search takes 2 ms for a rare word, and 20 ms for the ten best notes with a common one. Each note is read whole, and indexing it briefly takes about 15 times its size in memory, or about 40 if it keeps changing.
 
@@ -36,7 +37,7 @@ The proofs are about calls that return. They take a file's text to be whatever s
 | No swap or backup files | A path is refused exactly if one of its names is in the list above. A .txt or .md name that isn't hidden is accepted. That each result's path passes is checked at run time | That the list has the names that editors use |
 | Settled results equal a new index's | Edits, moves, removals and compacting leave each note in the index exactly the words of its own version. The index proposes exactly the indexed notes that match, with the counts that reading them would give. So two indexes that are current for the same versions propose the same notes with the same counts. This supposes that versions with the same SHA-256 have the same words | That the index comes to have the versions that are on the disk, and survives being saved. Against a model, with random edits, moves and restarts. With kills, power cuts and disk faults in simulation. With real inotify, including an overflow, and on 20,000 notes |
 | A move changes only the path | Updating paths touches no word or position, and a file keeps its entries if its old and new paths are listed together. Indexing a note whose contents haven't changed touches none either | That a move has both paths listed together |
-| A skipped note is named | The results name every note that the search's last attempt failed to read, and all that its list says were skipped. There are as many messages as those, and if there are any, it exits with 2 | That a listing reports what it can't look at, and the messages' words. Tried on unreadable, half-written, ever-changing and ever-moving notes |
+| A skipped note is named | The results name every note that the search's last attempt failed to read, and all that its list says were skipped. A .txt or .md file that the index says isn't text is read again by every search, and the read fails if it finds the same. There are as many messages as skipped notes, and if there are any, it exits with 2 | That a listing reports what it can't look at, which files are text, which names end in .txt or .md, and the messages' words. Tried on damaged, unreadable, half-written, ever-changing and ever-moving notes |
 | Notes are never changed | Nothing. The program may write only in its cache folder, which is checked at run time | That no command changes a note or its times |
 | The matching lines are shown | They're exactly the lines that have a word of a match, each once and in order, and there's at least one | Which line each word is on |
 | The best come first | Sorting loses and repeats no match | The scores and their order, against BM25's definition, on generated folders and on 20,000 notes. That `-n` keeps the best ones |

@@ -240,11 +240,18 @@ spec fn Note.matches(self, query: Query, texts: Texts) -> Bool {
     and query.matches(text)
 }
 
-// Ranks the current notes from the postings, and leaves the others to be read.
+// Ranks the current notes from the postings, and leaves the others to be read. So it does those
+// that should be text and weren't, which the search then names.
 pub fn Index.shortlist(self, query: Query, take skipped: List<Skipped>) -> Shortlist {
   // No waiting note is passed over.
   claim every path, note in @notes {
     note.is_current or any listed in result.unindexed { listed.path == path }
+  }
+
+  claim every path, note in @notes {
+    if note.indexed?.fingerprint.is_text == false and names.should_be_text(path) {
+      any listed in result.unindexed { listed.path == path }
+    }
   }
 
   // The candidates are exactly the current notes that match.
@@ -289,13 +296,14 @@ pub fn Index.shortlist(self, query: Query, take skipped: List<Skipped>) -> Short
       }
 
       ranked.add(path, indexed.fingerprint, tally)
-    } else {
-      unindexed.push(Unindexed {
-        path,
-        identity: note.stamp.identity,
-        indexed: note.indexed?.fingerprint,
-      })
+      if indexed.fingerprint.is_text or not names.should_be_text(path) { continue }
     }
+
+    unindexed.push(Unindexed {
+      path,
+      identity: note.stamp.identity,
+      indexed: note.indexed?.fingerprint,
+    })
   }
 
   Shortlist { ranking: ranked, unindexed, skipped }

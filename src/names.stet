@@ -128,6 +128,12 @@ pub proof fn ordinary_notes_are_searched(name: Str) {
   claim is_searched(name)
 }
 
+// Such a file is named if it isn't text. Any other is taken for a picture or the like.
+pub fn should_be_text(path: Str) -> Bool {
+  lower = path.lower_ascii()
+  lower.ends_with(".txt") or lower.ends_with(".md")
+}
+
 pub fn join(folder: Str, name: Str) -> Text {
   if folder.is_empty() { name } else { "{folder}/{name}" }
 }

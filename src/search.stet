@@ -60,7 +60,14 @@ fn Attempt.read(edit self, top: io.Folder, path: NotePath, known: Known) -> Vers
     @skipped == old @skipped
   }
 
-  @read_patiently(top, path, known) catch why {
+  // A .txt or .md file that isn't text never passes for a note that lacks the words.
+  claim if result is some(version) and names.should_be_text(path) { version.fingerprint.is_text }
+
+  {
+    version = @read_patiently(top, path, known)
+    if not version.fingerprint.is_text and names.should_be_text(path) { fail Refusal.not_text }
+    version
+  } catch why {
     if why is :gone { @has_lost_note = true }
     @skipped.push(Skipped { path, reason: "{why}" })
     none

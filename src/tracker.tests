@@ -274,7 +274,8 @@ test "searches agree with a model at any time, and with a new index in the end" 
   fresh.settle()
   for phrase in phrases {
     query = queries.parse([phrase]) else panic("the phrase has a word")
-    expect tracker.shortlist(query).unindexed == []
+    expect tracker.index.waiting() == []
+    expect tracker.shortlist(query).unindexed.size == tracker.find(phrase).skipped.size
     expect tracker.shortlist(query).ranking.best_first()
       == fresh.shortlist(query).ranking.best_first()
   }

@@ -16,13 +16,13 @@ pub data Identity { device: Int, inode: Int }
 // shows an edit that kept the size and the modification time.
 pub data Stamp { identity: Identity, size: Int, modified: FileTime, changed: FileTime }
 
-// Identifies a version's contents.
-pub data Fingerprint { size: Size, hash: [u8; 32] }
+// Identifies a version's contents. All files that aren't text have the same one.
+pub data Fingerprint { size: Size, hash: [u8; 32], is_text: Bool = true }
 
 pub Stamp is Bytes
 pub Fingerprint is Bytes
 
-// A file that isn't text counts as a note with nothing in it.
+// A file that isn't text has an empty `text`.
 pub data Version {
   stamp: Stamp,
   fingerprint: Fingerprint,
@@ -40,7 +40,8 @@ pub type Known = nothing | earlier(Fingerprint) | latest(Fingerprint) | baseline
 
 // - `changing`: it may be in the middle of a save, so try again shortly.
 // - `held_open`: a program has it open, and may have paused halfway through overwriting it.
-pub type Refusal = changing | held_open | gone | unreadable(FsError)
+// - `not_text`: only a search refuses a file for this, and only if its name says that it's text.
+pub type Refusal = changing | held_open | gone | not_text | unreadable(FsError)
 
 pub Refusal is Shown {
   fn text(self) -> LogLine {
@@ -48,6 +49,7 @@ pub Refusal is Shown {
       :changing => "it keeps changing"
       :held_open => "a program is writing it, and hasn't closed it"
       :gone => "it was moved or removed during the search"
+      :not_text => "it isn't text"
       :unreadable(reason) => "{reason}"
     }
   }
@@ -143,9 +145,9 @@ fn age_of(stamp: Stamp, now: Moment) -> Age {
 
 fn read_file(folder: io.Folder, name: Str, known: Known) -> Version {
   // A file that's open for writing gives only a version that was known, unless it has a baseline.
-  claim if succeeds and result.text != "" { io.Folder.is_open_for_writing(_, name) called }
+  claim if succeeds and result.fingerprint.is_text { io.Folder.is_open_for_writing(_, name) called }
   claim if succeeds
-      and result.text != ""
+      and result.fingerprint.is_text
       and io.Folder.is_open_for_writing(_, name) returned some(true) {
     match known {
       :nothing => false
@@ -154,11 +156,13 @@ fn read_file(folder: io.Folder, name: Str, known: Known) -> Version {
     }
   }
 
-  claim if succeeds and result.text != "" {
+  claim if succeeds and result.fingerprint.is_text {
     last whole_part(_, _, _, _) returned whole
       and result.text == encodings.decode(whole)
       and result.fingerprint == fingerprint_of(whole)
   }
+
+  claim if succeeds and not result.fingerprint.is_text { result.text == "" }
 
   // The order matters. A write that began before the first stamp shows as a writer, and one that
   // begins after it shows in the second stamp. The clock is read after the stamp, or a change made
@@ -175,7 +179,8 @@ fn read_file(folder: io.Folder, name: Str, known: Known) -> Version {
   (is_fresh, is_open) = (age is :this_tick, writer is :present)
   start = file.read_exact(0, min(stamp.size, text_test_bytes)) else fail Refusal.changing
   if encodings.has_zero_character(start) {
-    return Version { stamp, fingerprint: fingerprint_of([]), text: "", is_fresh, is_open }
+    fingerprint = Fingerprint { ..fingerprint_of([]), is_text: false }
+    return Version { stamp, fingerprint, text: "", is_fresh, is_open }
   }
 
   rest = file.read_exact(start.size, stamp.size - start.size) else fail Refusal.changing

@@ -76,6 +76,7 @@ test "a file that isn't text has no words, and bad UTF-8 spoils only itself" {
   io.save("long", long)
   pause(3s)
   expect text_of("picture") == ""
+  expect not read(io.Folder.open_to_read("."), "picture", :nothing).fingerprint.is_text
   expect text_of("latin") == "caf\u{fffd} milk"
   expect text_of("long") == long
 }
