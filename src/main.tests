@@ -624,3 +624,21 @@ test "empty notes, and other files that aren't text, aren't named" {
     expect find("dentist") == CommandResult { stdout: "plan.md\n  1: Call the dentist\n" }
   })
 }
+
+test "Turkish capitals match their small letters, and other accents still count" {
+  with_notes(() => {
+    write_file("notes/trip.md", "İstanbul\nISTANBUL\nAnkara\nI\u{307}stanbul\ni\u{307}stanbul\n")
+    write_file("notes/a.md", "ILIK SU İÇ\n")
+    write_file("notes/b.md", "Ilık su\n")
+    write_file("notes/c.md", "su ılık\n")
+    write_file("notes/d.md", "sí\nsî\nSİ\nşi\n")
+    if each(false, true) { _ = start_watcher() }
+    expect find("istanbul") == CommandResult {
+      stdout: "trip.md\n  1: İstanbul\n  2: ISTANBUL\n  4: I\u{307}stanbul\n  5: i\u{307}stanbul\n",
+    }
+
+    expect find("'ılık su'")
+      == CommandResult { stdout: "b.md\n  1: Ilık su\na.md\n  1: ILIK SU İÇ\n" }
+    expect find("si") == CommandResult { stdout: "d.md\n  3: Sİ\n" }
+  })
+}
