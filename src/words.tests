@@ -62,3 +62,35 @@ test "choosing a character's shape doesn't change which word it is" {
     expect keys("葛{c}飾") == "葛|飾"
   }
 }
+
+const spellings_of_i: List<Text> = ["i", "I", "ı", "İ", "i\u{307}", "I\u{307}"]
+
+test "every way to write i is one letter, with any accent, in any normal form" {
+  letter = spellings_of_i[each(0..spellings_of_i.size)]
+  expect keys("{letter}k{letter}") == "iki"
+  for accent in characters("sc=Inherited") {
+    if role_of(accent) is not :decorates or accent == '\u{307}' { continue }
+    word = "s{letter}{accent}"
+    for form in [word, unicode.nfc(word), unicode.nfd(word)] {
+      expect keys(form) == unicode.name_key("si{accent}")
+    }
+  }
+}
+
+test "a dot above counts on any other letter, and on top of another accent" {
+  for c in characters("sc=Latin") {
+    key = unicode.name_key("{c}")
+    if not unicode.is_letter(c) or unicode.nfd(key).contains("i") or c == 'ı' { continue }
+    expect keys("ı{c}") == "i{key}" and keys("ı{c}\u{307}") != keys("ı{c}")
+  }
+
+  expect keys("í\u{307}") != keys("í")
+}
+
+test "a letter is the same word as its capital" {
+  for c in characters("Cased") {
+    if not unicode.is_letter(c) { continue }
+    expect keys(unicode.upper("{c}")) == keys("{c}")
+      and keys("{unicode.lower_char(c)}") == keys("{c}")
+  }
+}
