@@ -1,7 +1,7 @@
 # Notes
 
 ## Open questions
-- **Should Turkish capitals match?** Case follows Unicode's default rules, so `istanbul` doesn't find İstanbul. Treating İ, I, ı and i as one letter would find it, and would confuse some other Turkish words.
+None.
 
 ## Rules that must always hold
 1. A search finds the sentence that I saved a moment ago, however far behind the index is.

@@ -13,7 +13,7 @@ Build it with `stet release -o out/notesearch`, and put out/ on your PATH.
     $ notesearch status notes
     watching 1 file, 1 waiting to be indexed
 
-- **A note matches if it has every term.** A term of several words is a phrase, which may run across lines. Case and punctuation are ignored, and accents aren't. The best matches come first (by BM25), and `-n 10` lists only ten.
+- **A note matches if it has every term.** A term of several words is a phrase, which may run across lines. Case and punctuation are ignored, and accents aren't. İ, I, ı and i are one letter, so `kır` finds "kir" too. The best matches come first (by BM25), and `-n 10` lists only ten.
 - **Notes are read as UTF-8,** or as UTF-16 if they begin with its byte order mark, in either order. No other encoding is guessed at. Results are always shown in UTF-8. A file with a zero character in its first 8 KB isn't text.
 - **A search exits** with 0 if it found something, 1 if it didn't, and 2 after an error or if it had to skip a note, which it names.
 - **A .txt or .md file that isn't text** is skipped and named by every search, until it's mended, removed or renamed. Those endings may be in either case. An empty file is text.

@@ -10,7 +10,7 @@ import ./index { Index }
 
 // An index from a build that reads notes or splits words differently is no use. Raise the number
 // when that changes.
-const word_rules = "4, Unicode {unicode.version}"
+const word_rules = "5, Unicode {unicode.version}"
 
 data Saved { word_rules: Text, index: Index }
 
