@@ -642,3 +642,30 @@ test "Turkish capitals match their small letters, and other accents still count"
     expect find("si") == CommandResult { stdout: "d.md\n  3: Sİ\n" }
   })
 }
+
+const first_half = "first half\n"
+const second_half = "second half zebra\n"
+const zebra_found = CommandResult { stdout: "work/v.md\n  2: second half zebra\n" }
+
+// Does `work`, while the file gets both halves and is closed after `pause`.
+fn finish_during<T>(take file: io.File, pause: Duration, work: concurrent fn() -> T) -> T {
+  var open: io.File? = file
+  (_, result) = tasks.all(() => {
+    wait(pause)
+    if open.take() is some(last) { last.write_at(0, first_half + second_half) }
+  }, work)
+
+  result
+}
+
+test "a search in the middle of a Vim save finds what both versions have" {
+  with_notes(() => {
+    sim.set_max_delay(0ms)
+    write_file("notes/work/v.md", first_half + second_half)
+    _ = start_watcher()
+    move("work/v.md", "work/v.md~")
+    file = io.open_to_write("notes/work/v.md")
+    file.add(first_half)
+    expect finish_during(file, 300ms, () => find("zebra")) == zebra_found
+  })
+}
