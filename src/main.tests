@@ -510,20 +510,24 @@ fn shuffle(how: Shuffle) {
 
 type Help = no_index | saved_index | watcher | watcher_without_watches
 
+fn get_help(help: Help) {
+  match help {
+    :no_index => wait(5s)
+    :saved_index => stop(start_watcher())
+    :watcher => _ = start_watcher()
+    :watcher_without_watches => {
+      main_host().edit_disk(disk => { disk.max_watches = 1 })
+      _ = start_watcher()
+    }
+  }
+}
+
 test "however a note is moved during a search, it's found once" {
   set_time_limit(120s)
   with_notes(() => {
     write_file("notes/work/a", "green tea")
     write_file("notes/zoo/b", "bears")
-    match each(Help.all) {
-      :no_index => wait(5s)
-      :saved_index => stop(start_watcher())
-      :watcher => _ = start_watcher()
-      :watcher_without_watches => {
-        main_host().edit_disk(disk => { disk.max_watches = 1 })
-        _ = start_watcher()
-      }
-    }
+    get_help(each(Help.all))
 
     others: List<Shuffle> = [:to_top, :to_other_folder, :swap]
     how = each(Departure.all.map(departure => Shuffle.depart(departure)) + others)
@@ -667,5 +671,130 @@ test "a search in the middle of a Vim save finds what both versions have" {
     file = io.open_to_write("notes/work/v.md")
     file.add(first_half)
     expect finish_during(file, 300ms, () => find("zebra")) == zebra_found
+  })
+}
+
+// Ways for a new file to get the name work/v.md.
+type Rewrite = vim | git | first_save | in_new_folder
+
+// Returns the new file, open and empty.
+fn start_rewrite(how: Rewrite) -> io.File {
+  match how {
+    :vim => move("work/v.md", "work/v.md~")
+    :git => io.remove("notes/work/v.md")
+    :first_save => {
+      io.remove("notes/work/v.md")
+      wait(5s)
+    }
+    :in_new_folder => {
+      io.remove_tree("notes/work")
+      io.make_folders("notes/work")
+    }
+  }
+
+  io.open_to_write("notes/work/v.md", durable: false)
+}
+
+test "a new file that's closed within a second is never searched half written" {
+  set_time_limit(120s)
+  with_notes(() => {
+    sim.set_max_delay(0ms)
+    write_file("notes/work/v.md", first_half + second_half)
+    get_help(each(Help.all))
+    file = start_rewrite(each(Rewrite.all))
+    file.add(each("", first_half))
+
+    // The watcher may have tried to index it by then. Two people search at once.
+    (searched, closed) = each((0ms, 10ms), (0ms, 990ms), (500ms, 990ms), (985ms, 990ms))
+    (results, time) = finish_during(file, closed, () => {
+      started = Clock.monotonic()
+      wait(searched)
+      (tasks.all(() => find("zebra"), () => find("zebra")), Clock.monotonic() - started)
+    })
+
+    expect results == (zebra_found, zebra_found) and time < closed + 200ms
+  })
+}
+
+test "whichever step a search is at as a new file's second ends, it has all of one that was closed" {
+  set_time_limit(120s)
+  with_notes(() => {
+    sim.set_max_delay(0ms)
+    _ = start_watcher()
+    file = io.open_to_write("notes/work/v.md", durable: false)
+    file.add(each("", first_half))
+    wait(985ms)
+    expect finish_during(file, 10ms, () => find_during("zebra", () => wait(20ms))) == zebra_found
+  })
+}
+
+test "a new file whose room is set aside first isn't taken for one that isn't text" {
+  with_notes(() => {
+    sim.set_max_delay(0ms)
+    _ = start_watcher()
+    name = each("v.md", "v")
+    file = io.open_to_write("notes/{name}")
+    file.resize(first_half.size)
+    wait(500ms)
+    expect finish_during(file, 300ms, () => paths_with("zebra")) == name
+  })
+}
+
+test "a new file that's still open after its first second is a log, and isn't waited for again" {
+  with_notes(() => {
+    sim.set_max_delay(0ms)
+    _ = start_watcher()
+    logs = List.filled_by(5, number => io.open_to_write("notes/log{number}"))
+    for log in logs { log.add("started\n") }
+    if each(false, true) { give_to_another_user("notes/log0") }
+    wait(400ms)
+    all = "log0 log1 log2 log3 log4"
+    expect 550ms <= time_of(() => expect paths_with("started") == all) < 750ms
+    expect time_of(() => expect paths_with("started") == all) < 50ms
+    for log in take logs { log.close() }
+  })
+}
+
+test "the wait for a new file is part of a search's 3 seconds" {
+  with_notes(() => {
+    sim.set_max_delay(0ms)
+    _ = start_watcher()
+    write_file("notes/a", "eggs")
+    log = io.open_to_write("notes/log")
+    log.add("eggs")
+    time = tasks.cancel_when(
+      () => time_of(() => {
+        result = find("eggs")
+        expect result.stdout.starts_with("log\n")
+        expect result.stderr == "notesearch: skipped a: it keeps changing\n"
+      }),
+      () => while tasks.sleep(5ms) is :woke { write_file("notes/a", "eggs") },
+    )
+    expect 3s <= time < 3.5s
+    log.close()
+  })
+}
+
+test "new logs that never stop coming hold a search up for 3 seconds, and the last are named" {
+  with_notes(() => {
+    sim.set_max_delay(0ms)
+    _ = start_watcher()
+    time = tasks.cancel_when(
+      () => {
+        wait(500ms)
+        time_of(() => {
+          result = find("eggs")
+          expect result.stdout == "shopping.txt\n  1: eggs\n" and result.exit_code == 2
+          expect result.stderr.contains("skipped log7") and not result.stderr.contains("log4")
+        })
+      },
+      () => {
+        var logs = List<io.File>()
+        while tasks.sleep(400ms) is :woke {
+          logs.push(io.open_to_write("notes/log{logs.size}") catch _ { break })
+        }
+      },
+    )
+    expect 3s <= time < 3.5s
   })
 }
