@@ -12,16 +12,17 @@ None.
 6. If a note couldn't be searched, I'm told, with or without a watcher. A .txt or .md file is a note even if it isn't text.
 7. My notes are never changed.
 8. An index that an earlier build saved gives the same answers as a new one, without my deleting it.
+9. A new file that's closed within a second is never searched half written.
 
 ## Other rules
 - Every regular text file is a note, apart from the hidden, swap and backup names that README.md lists. So a real note called `plan.bak` is never found, and an editor that isn't on the list can have its backups shown.
-- A log stays searchable while it's open and growing. That is, a note that's open for writing is searched if it's exactly as it was indexed, or if the watcher has seen it do nothing but grow since it was last whole or was created. Any other is skipped and named until it's closed. That includes a log that was already open when it was first seen, one that grew while no watcher ran, one that has hard links, and one that grew just as it was moved or as another program closed it.
+- A log stays searchable while it's open and growing. That is, a note that's open for writing is searched if it's exactly as it was indexed, or if the watcher has seen it do nothing but grow since it was last whole or was created. Any other is skipped and named until it's closed. That includes a log that was already open when it was first seen, one that grew while no watcher ran, one that has hard links, and one that was moved, or closed by another program, in its first second or just as it grew.
 - A search waits up to 3 seconds in all for saves that are under way, and then skips those notes.
-- Rule 2 has two gaps, as Linux tells no more. On another user's file or a network disk, it doesn't say whether a note is open, so one counts as saved after a quiet second. And it doesn't say where a note was written. So if text is added to an open note and then overwritten, with no close in between and before the watcher has read it (usually 0.2 s), that counts as growth, which is the accepted price of searching logs. So does overwriting a file just after linking it into the folder and removing its other name.
+- Rule 2 has two gaps, as Linux tells no more. On another user's file or a network disk, it doesn't say whether a note is open, so one counts as saved after a quiet second. And it doesn't say where a note was written. So if text is added to an open note and then overwritten, with no close in between and before the watcher has read it (usually 0.2 s, but not in a new file's first second), that counts as growth, which is the accepted price of searching logs. So does overwriting a file just after linking it into the folder and removing its other name.
 - A minute is soon enough for changes that cause no event: those made from another machine, through a mapping that stays open, or through a hard link that has since been made outside the folder or under a name that's left out. Once a minute the watcher compares every note's size and times, and reads again any that was open when it was indexed. It then finds the change, or the note is named as skipped until it's closed.
 - Notes that are known to have hard links, and folders that there's no inotify watch left for, are checked at every search.
 - If a note is moved, removed or replaced during a search, the search starts again. After three tries it names the notes that vanished, and the places where files were moving, as skipped. With no watcher, that's any folder that gained or lost a file, even a hidden one, as it was listed.
-- Vim saves by moving a note away and making a new one. A search in the instant between finds no note there.
+- A new file's first second is counted from when the watcher hears of it. If new files keep coming and staying open, those that are still in their first second after a search's 3 seconds are skipped and named.
 - Asking Linux whether a note is open takes a lease on it for an instant. A program that opens it for writing just then with O_NONBLOCK is told to try again, which is accepted.
 - A search does without a watcher that hasn't answered in 3 seconds. A watcher goes on with its own build's rules until it's restarted.
 - A folder has at most one watcher. It exits with 2 if the folder is moved or removed, or its cache is deleted. `status` exits with 1 if none answers.

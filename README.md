@@ -17,6 +17,7 @@ Build it with `stet release -o out/notesearch`, and put out/ on your PATH.
 - **Notes are read as UTF-8,** or as UTF-16 if they begin with its byte order mark, in either order. No other encoding is guessed at. Results are always shown in UTF-8. A file with a zero character in its first 8 KB isn't text.
 - **A search exits** with 0 if it found something, 1 if it didn't, and 2 after an error or if it had to skip a note, which it names.
 - **A .txt or .md file that isn't text** is skipped and named by every search, until it's mended, removed or renamed. Those endings may be in either case. An empty file is text.
+- **A new file that's still open is a save under way** for its first second, as when Vim or git writes a note. A search waits for it, as part of the 3 seconds that it allows for saves, and answers from the whole note once it's closed. If it's still open after that second, it's a log, and is searched as far as it has been written. So a search can still miss a note in silence during a save that takes longer than a second, or in the instant when the old file has gone and no new one has its name.
 - **The watcher is optional.** Without one, a search checks the saved index against the folder and gives the same results, more slowly, except that it skips an open note that has grown. The index is in `$XDG_CACHE_HOME/notesearch` or `~/.cache/notesearch`, and can be deleted while no watcher runs.
 - **Left out** are symbolic links, other files that aren't text, and files and folders named `.*`, `*~` or `#*#`, or ending in .swa to .swp, .swx, .swpx, .swap, .kate-swp, .crswap, .bak, .bck, .bkp, .backup, .orig, .save, .autosave, .hup, .tmp, .vsctmp, `DEADJOE` or JetBrains' `___jb_tmp___`, `___jb_old___` and `___jb_bak___`. Those endings may be in either case, or have a number after them, as in plan.save.2.
 
@@ -34,6 +35,7 @@ The proofs are about calls that return. They take a file's text to be whatever s
 |-|-|-|
 | A fresh save is found | The watcher makes its list only after it has caught up on events, and the list has every waiting note. Recording an event about a note in a watched folder marks its path, and a note that's listed waits if it has a new size or time, or was open when it was indexed. A search reads every waiting note. Without `-n`, a waiting or proposed note is a result unless a read of it failed or lacked a term. The rule for reading accepts all of a note that's known to be closed, unless it changed in the last tick of the disk's clock | That the marker comes after every earlier event, that marked paths are listed again, that listings are complete, that a note which is moved during a search is found, and that a growing log is found |
 | Versions aren't mixed | A result's lines all come from one read, whose text has every term. From a note that Linux says is open for writing, a search takes only contents with the hash of a version that it was told is whole. The watcher takes more only after a baseline that's intact, and that's still there once it has caught up on events. Any event about the note but a write or a change of metadata ends its baseline. In the index, a phrase never goes on in another version | That only whole versions become baselines or are passed to a search, that Linux's answer is taken at the right time and is about the file that's read, that moved folders and hard links end baselines, and noticing a change during the read. These are tried with races, random writers and real files. NOTES.md has this rule's two gaps |
+| A new file isn't searched half written | A read that's told that a file is new fails unless Linux has said that it's closed | Which files are new, and for how long, that a search waits for them, and that they then become logs. Tried in simulation at each step of a search |
 | No swap or backup files | A path is refused exactly if one of its names is in the list above. A .txt or .md name that isn't hidden is accepted. That each result's path passes is checked at run time | That the list has the names that editors use |
 | Settled results equal a new index's | Edits, moves, removals and compacting leave each note in the index exactly the words of its own version. The index proposes exactly the indexed notes that match, with the counts that reading them would give. So two indexes that are current for the same versions propose the same notes with the same counts. This supposes that versions with the same SHA-256 have the same words | That the index comes to have the versions that are on the disk, and survives being saved. Against a model, with random edits, moves and restarts. With kills, power cuts and disk faults in simulation. With real inotify, including an overflow, and on 20,000 notes |
 | A move changes only the path | Updating paths touches no word or position, and a file keeps its entries if its old and new paths are listed together. Indexing a note whose contents haven't changed touches none either | That a move has both paths listed together |

@@ -21,6 +21,10 @@ pub type Changes {
   pub readonly moved: Set<Text> = Set(),  // Those of them that a note may have been moved from.
   new_files: Set<Text> = Set(),           // Those that were created, and haven't been closed yet.
 
+  // When each new file's first second ends, unless it has been closed. That's counted from its
+  // event, so it may be late, but is never early.
+  first_seconds: Map<Text, MonotonicTime> = Map(),
+
   // Each note's whole contents at some time, for as long as no event says that it has been closed
   // or replaced since. Whatever follows them in the file can't be left over from another save.
   baselines: Map<Text, Fingerprint> = Map(),
@@ -95,6 +99,17 @@ pub fn Changes.set_baseline(edit self, path: Str, baseline: Fingerprint?) {
   if baseline is some(whole) { @baselines[path] = whole } else { _ = @baselines.swap_remove(path) }
 }
 
+// Returns what's left of a new file's first second, or none if it's no longer new.
+pub fn Changes.time_left_as_new(self, path: Str) -> Duration? {
+  (try @first_seconds.get(path)) - Clock.monotonic()
+}
+
+// Call this before catching up, so that a file which was closed in time doesn't become a log.
+pub fn Changes.end_first_seconds(edit self) {
+  now = Clock.monotonic()
+  @first_seconds.retain((_, end) => now < end)
+}
+
 pub fn Changes.record(edit self, outcome: Watch.read) {
   match outcome {
     :ok(events) => for event in events { @record_event(event) }
@@ -138,7 +153,13 @@ fn Changes.record_event(edit self, event: unix.Change) {
   if event.is_folder or event.name.is_empty() { return @lose_track(path) }
 
   @set_baseline(path, none)
-  if event.kind is :created { _ = @new_files.add(path) } else { _ = @new_files.swap_remove(path) }
+  if event.kind is :created {
+    _ = @new_files.add(path)
+    @first_seconds[path] = Clock.monotonic() + versions.first_second
+  } else {
+    _ = @new_files.swap_remove(path)
+    _ = @first_seconds.swap_remove(path)
+  }
 }
 
 // Records every change that was made before this call. The kernel queues an event before the call

@@ -21,9 +21,11 @@ pub data Unindexed {
   identity: Identity,
   indexed: Fingerprint?,
   latest: Fingerprint? = none,
+  time_left_as_new: Duration? = none,  // Of its first second, if the watcher hasn't seen it closed.
 }
 
 fn Unindexed.known(self) -> Known {
+  if @time_left_as_new is not none { return :new }
   if @latest is some(version) { return :latest(version) }
   if @indexed is some(version) { :earlier(version) } else { :nothing }
 }
@@ -37,6 +39,28 @@ pub data Hit { path: NotePath, lines: List<Line> }
 pub data Results { hits: List<Hit>, skipped: List<Skipped> }
 
 type Attempt { skipped: List<Skipped>, waited: Duration, has_lost_note: Bool }
+
+// Returns how long it may yet be a save under way, or none unless it's a new file that may be open.
+fn Unindexed.time_left_to_save(self, top: io.Folder) -> Duration? {
+  time_left = try @time_left_as_new
+  is_open = top.is_open_for_writing(@path) catch _ { return none }  // Reading it will say why.
+  if is_open == false { none } else { time_left }
+}
+
+// Waits for new files to be closed. Returns true if one may have become a log instead, since only
+// the watcher can say how much of that is whole.
+fn Attempt.wait_for_new_files(edit self, top: io.Folder, notes: [Unindexed]) -> Bool {
+  (started, waited_before) = (Clock.monotonic(), @waited)
+  if @waited >= patience { return false }
+  while notes.filter_map(note => note.time_left_to_save(top)).max() is some(longest) {
+    if tasks.sleep(retry_delay) is not :woke { break }
+    elapsed = Clock.monotonic() - started
+    @waited = waited_before + elapsed
+    if elapsed >= longest or @waited >= patience { return true }
+  }
+
+  false
+}
 
 fn Attempt.read_patiently(edit self, top: io.Folder, path: NotePath, known: Known) -> Version {
   loop {
@@ -151,7 +175,8 @@ fn Attempt.find_results(
 }
 
 // Returns the best `limit` notes, or all of them. If a note vanishes or is replaced meanwhile, it
-// may have been moved, so the search starts again from a new shortlist.
+// may have been moved, so the search starts again from a new shortlist. So it does if a new file
+// becomes a log.
 pub fn run(
   top: io.Folder,
   query: Query,
@@ -171,6 +196,11 @@ pub fn run(
     shortlist = make_shortlist()
     has_lost_note = shortlist.skipped.any(skipped => skipped.is_moving)
     var attempt = Attempt { skipped: shortlist.skipped, waited, has_lost_note }
+    if attempt.wait_for_new_files(top, shortlist.unindexed) {
+      waited = attempt.waited
+      continue
+    }
+
     results = attempt.find_results(top, query, shortlist, limit)
     attempts += 1
     waited = attempt.waited

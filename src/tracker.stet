@@ -127,6 +127,7 @@ pub fn Tracker.refresh(edit self) {
   claim if succeeds { Changes.catch_up(_) returned _ }
 
   top = @open_top()
+  @changes.end_first_seconds()
   @changes.catch_up()
 
   // A note that's moved during a rescan can slip through it, so look again at what has changed
@@ -182,6 +183,7 @@ fn Tracker.read(edit self, top: io.Folder, path: NotePath) -> Version {
 }
 
 fn Tracker.known(self, path: NotePath) -> Known {
+  if @changes.time_left_as_new(path) is not none { return :new }
   if @changes.baseline(path) is some(version) { return :baseline(version) }
   if @index.last_fingerprint(path) is some(version) { :earlier(version) } else { :nothing }
 }
@@ -190,7 +192,7 @@ fn Tracker.known(self, path: NotePath) -> Known {
 // from a half-written save by itself, since it gets no events.
 fn Tracker.latest(edit self, top: io.Folder, path: NotePath) -> Fingerprint? {
   for _ in 0..max_reads {
-    baseline = try @changes.baseline(path)
+    :baseline(baseline) = @known(path) else return none
     if @index.stamp(path)?.size == baseline.size { return baseline }
     version = @read(top, path) catch Refusal(_) { continue }
     return version.fingerprint.as_baseline(version.stamp)
@@ -212,7 +214,11 @@ pub fn Tracker.shortlist(edit self, query: Query) -> Shortlist {
   @refresh()
   top = io.Folder.open_to_read(@top)
   var shortlist = @index.shortlist(query, @skipped)
-  for edit note in shortlist.unindexed { note.latest = @latest(top, note.path) }
+  for edit note in shortlist.unindexed {
+    note.latest = @latest(top, note.path)
+    note.time_left_as_new = @changes.time_left_as_new(note.path)
+  }
+
   shortlist
 }
 

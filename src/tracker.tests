@@ -446,6 +446,7 @@ test "a restart finds what was written through a mapping after the note was inde
   var tracker = start_tracker()
   file = io.open_to_write("notes/a")
   file.add("draft")
+  tracker.refresh()  // Its first second starts now.
   tracker.settle()
   before = tracker.index.stamp("a")
   write_unseen("a", "final")
@@ -480,6 +481,7 @@ test "after a restart or a check of every note, none is missed in silence" {
       }
       :unmap => mapped = none
       :index => {
+        tracker.refresh()  // A new file's first second starts now.
         _ = tasks.sleep(3s)
         tracker.refresh()
         tracker.index_note(io.Folder.open_to_read("notes"), path) catch Refusal(_) {}
@@ -503,6 +505,7 @@ test "reading an open note again doesn't have the index saved again" {
   var tracker = start_tracker()
   file = io.open_to_write("notes/a")
   file.add("draft")
+  tracker.refresh()  // Its first second starts now.
   tracker.settle()
   tracker.is_unsaved = false
   tracker.changes.touch("")

@@ -36,7 +36,8 @@ pub data Version {
 // - `latest`: it was the newest when the search began, so it will do even if more follows it now.
 // - `baseline`: the note hasn't been closed since, so what follows it is no part of another save.
 //   Only the watcher can know that, and it has to make sure of it again after the read.
-pub type Known = nothing | earlier(Fingerprint) | latest(Fingerprint) | baseline(Fingerprint)
+// - `new`: the file is in its `first_second`, so none of it is whole until it's closed.
+pub type Known = nothing | new | earlier(Fingerprint) | latest(Fingerprint) | baseline(Fingerprint)
 
 // - `changing`: it may be in the middle of a save, so try again shortly.
 // - `held_open`: a program has it open, and may have paused halfway through overwriting it.
@@ -58,6 +59,9 @@ pub Refusal is Shown {
 pub const usual_tick = 20ms   // The most that a disk's clock takes to move on, unless it's coarse.
 const text_test_bytes = 8192  // A file with a zero character this near its start isn't text.
 const writer_pause = 1s       // A writer that has been quiet this long isn't in a burst of writes.
+
+// A new file that's still open is a save under way for this long, and after that it's a log.
+pub const first_second = 1s
 
 pub fn stamp_of(metadata: unix.Metadata) -> Stamp {
   Stamp {
@@ -115,7 +119,7 @@ fn whole_part(contents: [u8], known: Known, writer: Writer, age: Age) -> [u8] {
   // However long a writer has paused, what it may have overwritten isn't read.
   claim if succeeds and (writer is :present or age is :this_tick) {
     match known {
-      :nothing => false
+      :nothing | :new => false
       :earlier(version) | :latest(version) => fingerprint_of(result) == version
       :baseline(version) => fingerprint_of(result[..version.size]) == version
     }
@@ -150,7 +154,7 @@ fn read_file(folder: io.Folder, name: Str, known: Known) -> Version {
       and result.fingerprint.is_text
       and io.Folder.is_open_for_writing(_, name) returned some(true) {
     match known {
-      :nothing => false
+      :nothing | :new => false
       :earlier(version) | :latest(version) => result.fingerprint == version
       :baseline(_) => true
     }
@@ -164,6 +168,11 @@ fn read_file(folder: io.Folder, name: Str, known: Known) -> Version {
 
   claim if succeeds and not result.fingerprint.is_text { result.text == "" }
 
+  // Nothing is made of a new file, not even that it isn't text, until Linux says that it's closed.
+  claim if succeeds and known is :new {
+    io.Folder.is_open_for_writing(_, name) returned some(false)
+  }
+
   // The order matters. A write that began before the first stamp shows as a writer, and one that
   // begins after it shows in the second stamp. The clock is read after the stamp, or a change made
   // during a slow open would seem to be in the future.
@@ -175,6 +184,8 @@ fn read_file(folder: io.Folder, name: Str, known: Known) -> Version {
     some(false) => :absent
     none => :unknown
   }
+
+  if known is :new and writer is not :absent { fail Refusal.changing }
 
   (is_fresh, is_open) = (age is :this_tick, writer is :present)
   start = file.read_exact(0, min(stamp.size, text_test_bytes)) else fail Refusal.changing
