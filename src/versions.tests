@@ -172,3 +172,28 @@ test "if the system can't say who has a note open, it has to be quiet for a seco
   FileInfo.has_writer_in.answer_next(:unknown)
   expect text_of("a") == "milk"
 }
+
+// The fake disk keeps no birth times.
+fn report_birth(time: Moment) {
+  FileInfo.id_of.answer_next(:ok(unix.FileIdentity { mount: 1, created: time.micros() * 1000 }))
+}
+
+test "with no word from a watcher, an open file isn't read until it's a second old" {
+  sim.set_max_delay(0ms)
+  leave_whole_second()
+  born = Clock.now()
+  file = io.open_to_write("a", durable: false)
+  contents = each("", "milk", "\u{0}\u{0}")
+  file.add(contents)
+  earlier = Known.earlier(fingerprint_of(contents))
+  age = each(0ms, 500ms, 999ms, 1s)
+  pause(age)
+  report_birth(born)
+  if age < 1s {
+    expect text_of("a", each(Known.nothing, earlier)) fails Refusal.changing
+  } else {
+    expect text_of("a", earlier) == contents.trim_chars("\u{0}")
+  }
+
+  file.close()
+}
