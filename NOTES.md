@@ -1,7 +1,7 @@
 # Notes
 
 ## Open questions
-None.
+- **Is it enough that, with no watcher, rule 9 needs a disk that keeps birth times?** Most local ones do. On another, a half-written new file is still waited for, unless it has a zero character near its start, or has got the inode of an indexed note and so far has exactly that note's contents. Closing that would have every search wait for open pictures and unchanged open notes.
 
 ## Rules that must always hold
 1. A search finds the sentence that I saved a moment ago, however far behind the index is.
@@ -22,7 +22,7 @@ None.
 - A minute is soon enough for changes that cause no event: those made from another machine, through a mapping that stays open, or through a hard link that has since been made outside the folder or under a name that's left out. Once a minute the watcher compares every note's size and times, and reads again any that was open when it was indexed. It then finds the change, or the note is named as skipped until it's closed.
 - Notes that are known to have hard links, and folders that there's no inotify watch left for, are checked at every search.
 - If a note is moved, removed or replaced during a search, the search starts again. After three tries it names the notes that vanished, and the places where files were moving, as skipped. With no watcher, that's any folder that gained or lost a file, even a hidden one, as it was listed.
-- A new file's first second is counted from when the watcher hears of it. If new files keep coming and staying open, those that are still in their first second after a search's 3 seconds are skipped and named.
+- A new file's first second is counted from when the watcher hears of it, or else from its birth time. If new files keep coming and staying open, those that are still in their first second after a search's 3 seconds are skipped and named.
 - Asking Linux whether a note is open takes a lease on it for an instant. A program that opens it for writing just then with O_NONBLOCK is told to try again, which is accepted.
 - A search does without a watcher that hasn't answered in 3 seconds. A watcher goes on with its own build's rules until it's restarted.
 - A folder has at most one watcher. It exits with 2 if the folder is moved or removed, or its cache is deleted. `status` exits with 1 if none answers.

@@ -35,7 +35,7 @@ The proofs are about calls that return. They take a file's text to be whatever s
 |-|-|-|
 | A fresh save is found | The watcher makes its list only after it has caught up on events, and the list has every waiting note. Recording an event about a note in a watched folder marks its path, and a note that's listed waits if it has a new size or time, or was open when it was indexed. A search reads every waiting note. Without `-n`, a waiting or proposed note is a result unless a read of it failed or lacked a term. The rule for reading accepts all of a note that's known to be closed, unless it changed in the last tick of the disk's clock | That the marker comes after every earlier event, that marked paths are listed again, that listings are complete, that a note which is moved during a search is found, and that a growing log is found |
 | Versions aren't mixed | A result's lines all come from one read, whose text has every term. From a note that Linux says is open for writing, a search takes only contents with the hash of a version that it was told is whole. The watcher takes more only after a baseline that's intact, and that's still there once it has caught up on events. Any event about the note but a write or a change of metadata ends its baseline. In the index, a phrase never goes on in another version | That only whole versions become baselines or are passed to a search, that Linux's answer is taken at the right time and is about the file that's read, that moved folders and hard links end baselines, and noticing a change during the read. These are tried with races, random writers and real files. NOTES.md has this rule's two gaps |
-| A new file isn't searched half written | A read that's told that a file is new fails unless Linux has said that it's closed | Which files are new, and for how long, that a search waits for them, and that they then become logs. Tried in simulation at each step of a search |
+| A new file isn't searched half written | A read that's told that a file is new fails unless Linux has said that it's closed | Which files are new, and for how long, that a search waits for them, and that they then become logs. Tried in simulation at each step of a search, and with real files. NOTES.md has a gap, with no watcher on a disk that keeps no birth times |
 | No swap or backup files | A path is refused exactly if one of its names is in the list above. A .txt or .md name that isn't hidden is accepted. That each result's path passes is checked at run time | That the list has the names that editors use |
 | Settled results equal a new index's | Edits, moves, removals and compacting leave each note in the index exactly the words of its own version. The index proposes exactly the indexed notes that match, with the counts that reading them would give. So two indexes that are current for the same versions propose the same notes with the same counts. This supposes that versions with the same SHA-256 have the same words | That the index comes to have the versions that are on the disk, and survives being saved. Against a model, with random edits, moves and restarts. With kills, power cuts and disk faults in simulation. With real inotify, including an overflow, and on 20,000 notes |
 | A move changes only the path | Updating paths touches no word or position, and a file keeps its entries if its old and new paths are listed together. Indexing a note whose contents haven't changed touches none either | That a move has both paths listed together |

@@ -5,7 +5,7 @@ import file_details
 import io
 import sha256
 import system { FileTime, FsError }
-import unix
+import unix { FileInfo }
 import ./encodings
 import ./names { NotePath }
 
@@ -147,6 +147,18 @@ fn age_of(stamp: Stamp, now: Moment) -> Age {
   if is_recent(stamp.changed, now, writer_pause) { :recent } else { :quiet }
 }
 
+// Returns whether the file is in its first second. If the watcher has no word on it, only its birth
+// time can tell it from an indexed note whose inode it got, and not every disk keeps those.
+fn is_new(file: io.File, known: Known) -> Bool {
+  match known {
+    :new => true
+    :latest(_) | :baseline(_) => false
+    :nothing | :earlier(_) => FileInfo.id_of(file.handle) is :ok(id)
+      and id.created is some(born)
+      and is_recent(FileTime.from_nanos(born), Clock.now(), first_second)
+  }
+}
+
 fn read_file(folder: io.Folder, name: Str, known: Known) -> Version {
   // A file that's open for writing gives only a version that was known, unless it has a baseline.
   claim if succeeds and result.fingerprint.is_text { io.Folder.is_open_for_writing(_, name) called }
@@ -185,7 +197,7 @@ fn read_file(folder: io.Folder, name: Str, known: Known) -> Version {
     none => :unknown
   }
 
-  if known is :new and writer is not :absent { fail Refusal.changing }
+  if writer is not :absent and is_new(file, known) { fail Refusal.changing }
 
   (is_fresh, is_open) = (age is :this_tick, writer is :present)
   start = file.read_exact(0, min(stamp.size, text_test_bytes)) else fail Refusal.changing
