@@ -24,7 +24,7 @@
 - If a note is moved, removed or replaced during a search, the search starts again. After three tries it names the notes that vanished, and the places where files were moving, as skipped. With no watcher, that's any folder that gained or lost a file, even a hidden one, as it was listed.
 - A new file's first second is counted from when the watcher hears of it, or else from its birth time. If new files keep coming and staying open, those that are still in their first second after a search's 3 seconds are skipped and named.
 - Asking Linux whether a note is open takes a lease on it for an instant. A program that opens it for writing just then with O_NONBLOCK is told to try again, which is accepted.
-- A search does without a watcher that hasn't answered in 3 seconds. A watcher goes on with its own build's rules until it's restarted.
+- A search does without a watcher that hasn't answered in 3 seconds. So it does without one whose build has other rules for reading notes, which `status` doesn't see either. Stop that one before starting a new one.
 - A folder has at most one watcher. It exits with 2 if the folder is moved or removed, or its cache is deleted. `status` exits with 1 if none answers.
 - A search has to name the watched folder itself to use its index. A subfolder is searched directly.
 - The index is saved once it's built, then at most every five minutes, and when the watcher is stopped. A deleted note's words stay in the saved file until then. Only its owner can read it, and a damaged one is reported and built again.

@@ -8,9 +8,10 @@ import sha256
 import unicode
 import ./index { Index }
 
-// An index from a build that reads notes or splits words differently is no use. Raise the number
-// when that changes.
-const word_rules = "5, Unicode {unicode.version}"
+// An index from a build that reads notes or splits words differently is no use, whether it's saved
+// or a watcher still has it. Raise the number when that changes.
+const rules_number = 5
+const word_rules = "{rules_number}, Unicode {unicode.version}"
 
 data Saved { word_rules: Text, index: Index }
 
@@ -32,7 +33,7 @@ pub fn Cache.of(notes: Path) -> Cache {
 
 fn Cache.index_file(self) -> Path { "{@folder}/index" }
 pub fn Cache.lock_file(self) -> Path { "{@folder}/lock" }
-pub fn Cache.socket(self) -> Path { "{@folder}/socket" }
+pub fn Cache.socket(self) -> Path { "{@folder}/sock.{rules_number}" }
 
 // The file ends in a checksum, since a changed byte could otherwise hide a note for good.
 fn encode(saved: Saved) -> List<u8> {

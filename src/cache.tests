@@ -56,7 +56,7 @@ test "an index with other rules for words isn't used" {
   cache = new_cache()
   var notes = Index.new()
   index_note(edit notes, "oat milk")
-  earlier_rules: Text = "{each(0..5)}, Unicode {unicode.version}"
+  earlier_rules: Text = "{each(0..rules_number)}, Unicode {unicode.version}"
   io.save(cache.index_file(), encode(Saved { word_rules: earlier_rules, index: notes }))
   expect cache.load() == Index.new() and Log.lines == []
 }
