@@ -38,28 +38,28 @@ fn is_unspaced(c: Char) -> Bool {
 
 const dot_above = '\u{307}'
 
-// Whether a mark goes elsewhere on its letter than a dot above, so that their order means nothing.
+// Whether it's a mark that goes elsewhere than a dot above, so that their order means nothing.
 fn is_clear_of_dot(c: Char) -> Bool {
-  unicode.nfd("{c}{dot_above}") == unicode.nfd("{dot_above}{c}")
+  Int(c) >= 0x80 and unicode.nfd("{c}{dot_above}") == unicode.nfd("{dot_above}{c}")
 }
 
 // Turkish pairs İ with i and I with ı, so all four are one letter. Unicode's own rules have left ı
 // alone, and made İ an i with a dot above.
-fn with_plain_i(key: Str) -> Text {
+fn with_plain_i(take key: Text) -> Text {
+  if not key.contains("ı") and not key.contains("\u{307}") { return key }
+
   var plain = "", is_on_i = false
   for c in unicode.nfd(key).chars {
     if is_on_i and c == dot_above { continue }
     plain.push_char(if c == 'ı' { 'i' } else { c })
-    is_on_i = c is 'i' | 'ı' or (is_on_i and role_of(c) is :decorates and is_clear_of_dot(c))
+    is_on_i = c is 'i' | 'ı' or (is_on_i and is_clear_of_dot(c))
   }
 
   unicode.nfc(plain)
 }
 
 fn key_of(word: Str) -> Text {
-  if word.is_ascii() { return word.lower_ascii() }
-  key = unicode.name_key(word)
-  if key.chars.any(c => c == 'ı' or c == dot_above) { with_plain_i(key) } else { key }
+  if word.is_ascii() { word.lower_ascii() } else { with_plain_i(unicode.name_key(word)) }
 }
 
 // Returns the words in order, so a word's index is its position.
