@@ -18,7 +18,7 @@
 - Every regular text file is a note, apart from the hidden, swap and backup names that README.md lists. So a real note called `plan.bak` is never found, and an editor that isn't on the list can have its backups shown.
 - A log stays searchable while it's open and growing. That is, a note that's open for writing is searched if it's exactly as it was indexed, or if the watcher has seen it do nothing but grow since it was last whole or was created. Any other is skipped and named until it's closed. That includes a log that was already open when it was first seen, one that grew while no watcher ran, one that has hard links, and one that was moved, or closed by another program, in its first second or just as it grew.
 - A search waits up to 3 seconds in all for saves that are under way, and then skips those notes.
-- Rule 2 has two gaps, as Linux tells no more. On another user's file or a network disk, it doesn't say whether a note is open, so one counts as saved after a quiet second. And it doesn't say where a note was written. So if text is added to an open note and then overwritten, with no close in between and before the watcher has read it (usually 0.2 s, but not in a new file's first second), that counts as growth, which is the accepted price of searching logs. So does overwriting a file just after linking it into the folder and removing its other name.
+- Rule 2 has two gaps, as Linux tells no more. On another user's file or a network disk, it doesn't say whether a note is open, so one counts as saved after a quiet second. And it doesn't say where a note was written. So if text is added to an open note and then overwritten, with no close in between and before the watcher has read it (usually 0.2 s, or just over a second for a new file), that counts as growth, which is the accepted price of searching logs. So does overwriting a file just after linking it into the folder and removing its other name.
 - A minute is soon enough for changes that cause no event: those made from another machine, through a mapping that stays open, or through a hard link that has since been made outside the folder or under a name that's left out. Once a minute the watcher compares every note's size and times, and reads again any that was open when it was indexed. It then finds the change, or the note is named as skipped until it's closed.
 - Notes that are known to have hard links, and folders that there's no inotify watch left for, are checked at every search.
 - If a note is moved, removed or replaced during a search, the search starts again. After three tries it names the notes that vanished, and the places where files were moving, as skipped. With no watcher, that's any folder that gained or lost a file, even a hidden one, as it was listed.

@@ -26,7 +26,7 @@ On 20,000 notes (37 MB), the first index takes a second and the watcher keeps ab
 ## How it stays current
 Before it answers, the watcher puts a marker in its inotify queue and reads up to it, so it knows of every earlier save (src/changes.stet). It lists the paths that changed, and recognizes moved files by their inodes (src/index.stet). A restart does the same for the whole folder. The index only proposes notes: each result is matched again, and gets its lines, from one read of the file (src/search.stet), which is refused if a save may be under way (src/versions.stet).
 
-A note that's open for writing is only read as far as a version that's known to be whole. The watcher can move that point on as a log grows, for as long as its events show that nobody has closed the note (a *baseline*, in src/changes.stet). NOTES.md says what that can't detect.
+A note that's open for writing is only read as far as a version that's known to be whole. The watcher can move that point on as a log grows, for as long as its events show that nobody has closed the note (a *baseline*, in src/changes.stet). NOTES.md says what that can't detect. In a new file's first second the watcher vouches for none of it, so a search waits, and asks again if the file stays open.
 
 ## What's proved, and what's tested
 The proofs are about calls that return. They take a file's text to be whatever src/encodings.stet makes of it, and its words to be whatever src/words.stet splits that into. Both are only tested. So is everything that Linux has to do, and the way from one proved part to the next, such as the socket, the saved file and printing.
