@@ -13,6 +13,11 @@ import ./index { Index }
 const rules_number = 5
 const word_rules = "{rules_number}, Unicode {unicode.version}"
 
+// A watcher also has to agree on what requests and answers mean. Raise this when they change, which
+// leaves the saved index in use. Both numbers only rise, so their sum never names an old socket.
+const protocol_number = 1
+const socket_number = rules_number + protocol_number
+
 data Saved { word_rules: Text, index: Index }
 
 Saved is Bytes { is_saved = true }
@@ -33,7 +38,7 @@ pub fn Cache.of(notes: Path) -> Cache {
 
 fn Cache.index_file(self) -> Path { "{@folder}/index" }
 pub fn Cache.lock_file(self) -> Path { "{@folder}/lock" }
-pub fn Cache.socket(self) -> Path { "{@folder}/sock.{rules_number}" }
+pub fn Cache.socket(self) -> Path { "{@folder}/sock.{socket_number}" }
 
 // The file ends in a checksum, since a changed byte could otherwise hide a note for good.
 fn encode(saved: Saved) -> List<u8> {

@@ -801,13 +801,13 @@ test "new logs that never stop coming hold a search up for 3 seconds, and the la
 
 test "a search doesn't ask a watcher that an earlier build started" {
   with_notes(() => {
-    // This one stands in for it: it has the socket's old name, and knows nothing of win.txt.
+    // This one stands in for it: it has an old socket's name, and knows nothing of win.txt.
     _ = start_watcher()
     main_host().edit_disk(disk => { disk.files["notes/win.txt"] = utf16("green tea") })
     socket = io.walk("/home/ann", _ => true).first_where(entry => entry.name.contains("/sock"))
       else panic("the watcher is listening")
     (folder, _) = socket.name.cut_last('/')
-    io.Folder.open_to_edit("/home/ann").rename(socket.name, "{folder}/socket")
+    io.Folder.open_to_edit("/home/ann").rename(socket.name, "{folder}/{each("socket", "sock.5")}")
     expect paths_with("tea") == "win.txt"
   })
 }
