@@ -19,7 +19,7 @@ fn Index.see(edit self, tops: [Text], files: [(NotePath, Version)]) {
 
 // The notes that the index itself says have the phrase.
 fn Index.matches(self, phrase: Text) -> List<NotePath> {
-  query = queries.parse([phrase]) else panic("the phrase has a word")
+  query = queries.parse([phrase])
   @shortlist(query, []).ranking.best_first().map(candidate => copy candidate.path)
 }
 

@@ -68,8 +68,9 @@ fn shortlist_without_watcher(top: io.Folder, store: Cache, query: Query) -> Shor
 }
 
 fn run_search(folder: Path, terms: [Text], limit: Limit?) -> u8 {
-  query = queries.parse(terms)
-    else return io.report(trouble, "notesearch: each term needs a letter or a digit")
+  query = queries.parse(terms) catch mistake {
+    return io.report(trouble, "notesearch: {mistake.message}")
+  }
 
   top = io.Folder.open_to_read(folder)
   store = Cache.of(folder)

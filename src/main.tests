@@ -811,3 +811,41 @@ test "a search doesn't ask a watcher that an earlier build started" {
     expect paths_with("tea") == "win.txt"
   })
 }
+
+// Searches a folder that has only these notes: directly, from an index, and while they wait for
+// one.
+fn check_search(terms: Str, notes: [(Str, Str)], expected: CommandResult) {
+  scenarios.run(main, autostart: false, settings: ["HOME=/home/ann"], () => {
+    (help, is_waiting) = each(
+      (Help.no_index, false),
+      (Help.saved_index, false),
+      (Help.watcher, false),
+      (Help.watcher, true),
+    )
+    io.make_folders("notes")
+    if is_waiting { get_help(help) }
+    for (name, text) in notes { io.save("notes/{name}", text) }
+    if not is_waiting { get_help(help) }
+    expect find(terms) == expected
+  })
+}
+
+test "any word of a phrase may be a beginning" {
+  check_search(
+    "'renew* pass*'",
+    [
+      ("a.md", "We renewed\npassports today\nPass the salt\n"),
+      ("b.md", "Renew passport\n"),
+      ("c.md", "Renew the passport\nPassport renewal\n"),
+    ],
+    CommandResult {
+      stdout: "b.md\n  1: Renew passport\na.md\n  1: We renewed\n  2: passports today\n",
+    },
+  )
+}
+
+const stray_star = CommandResult { exit_code: 2, stderr: "notesearch: a * can only end a word\n" }
+
+test "a * that doesn't end a word is an error" {
+  with_notes(() => expect find("milk {each("'*ing'", "'col*r'", "'budg**'")}") == stray_star)
+}

@@ -3,7 +3,7 @@
 part proofs/postings
 
 import bytes { Bytes }
-import ./queries { Phrase }
+import ./queries { Pattern, Phrase }
 import ./words { Word }
 
 pub type VersionId = u32
@@ -120,8 +120,42 @@ fn followed_by(starts: [Place], places: [Place], offset: Size) -> List<Place> {
   kept
 }
 
-spec fn Postings.has_phrase(self, phrase: [Text], version: Int, start: Int) -> Bool {
-  every offset, key in phrase { @has(key, version, start + offset) }
+// The order of places as one number, which sorts much faster than a pair.
+fn Place.order(self) -> Int { (Int(@version) - (1 << 31)) * (1 << 32) + @position }
+
+fn in_order(take places: List<Place>) -> List<Place> {
+  claim is_in_order(result)
+  claim every version: Int, position: Int {
+    has_place(result, version, position) == has_place(old places, version, position)
+  }
+
+  places.sort_by_int(place => place.order())
+  places.dedup()
+  places
+}
+
+spec fn Postings.has_fit(self, pattern: Pattern, version: Int, position: Int) -> Bool {
+  any key, places in @places { pattern.fits(key) and has_place(places, version, position) }
+}
+
+fn Postings.places_of(self, pattern: Pattern) -> List<Place> {
+  claim is_in_order(result)
+  claim every version: Int, position: Int {
+    has_place(result, version, position) == @has_fit(pattern, version, position)
+  }
+
+  if not pattern.is_beginning { return copy (@places.get(pattern.key) else return []) }
+
+  var found = List<Place>()
+  for key, places in @places {
+    if pattern.accepts(key) { found.extend(places) }
+  }
+
+  in_order(found)
+}
+
+spec fn Postings.has_phrase(self, phrase: [Pattern], version: Int, start: Int) -> Bool {
+  every offset, pattern in phrase { @has_fit(pattern, version, start + offset) }
 }
 
 fn Postings.starts_of(self, phrase: Phrase) -> List<Place> {
@@ -130,15 +164,21 @@ fn Postings.starts_of(self, phrase: Phrase) -> List<Place> {
     has_place(result, version, start) == @has_phrase(phrase, version, start)
   }
 
-  var starts = copy (@places.get(phrase[0]) else return [])
+  var starts = @places_of(phrase[0])
   for offset in 1..phrase.size {
     // What's left are the starts of the phrase's first `offset` words.
     invariant every version: Int, start: Int {
       has_place(starts, version, start) == @has_phrase(phrase[..offset], version, start)
     }
 
-    places = @places.get(phrase[offset]) else return []
-    starts = followed_by(starts, places, offset)
+    pattern = phrase[offset]
+    if pattern.is_beginning {
+      starts = followed_by(starts, @places_of(pattern), offset)
+    } else {
+      // A whole word's places needn't be copied.
+      places = @places.get(pattern.key) else return []
+      starts = followed_by(starts, places, offset)
+    }
   }
 
   starts

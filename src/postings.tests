@@ -1,14 +1,29 @@
-type Letter = a | b | c  // With so few words, phrases often match.
-type Letters = List<Letter> where it.size > 0
+type Letter = a | ab | b                              // With so few words, phrases often match.
+type Wanted = List<(Letter, Bool)> where it.size > 0  // The Bool is true for a beginning.
 
-fn keys_of(letters: [Letter]) -> List<Text> { letters.map(letter => copy letter.name) }
+fn text_of(letters: [Letter]) -> List<Word> {
+  letters.map(letter => Word { key: letter.name, line: 0 })
+}
 
-fn text_of(letters: [Letter]) -> List<Word> { keys_of(letters).map(key => Word { key, line: 0 }) }
+fn spelled(phrase: [(Letter, Bool)]) -> Text {
+  phrase.map(((letter, has_star)) => letter.name + if has_star { "*" } else { "" }).join(" ")
+}
 
-fn plain_count(text: [Letter], phrase: [Letter]) -> Size {
+fn Postings.counts_of(self, term: Text) -> List<Size> { @counts(queries.parse([term]).phrases[0]) }
+
+fn begins_with(text: [Letter], phrase: [(Letter, Bool)]) -> Bool {
+  for at, (letter, has_star) in phrase {
+    word = text.get(at) else return false
+    if word != letter and not (has_star and letter is :a and word is :ab) { return false }
+  }
+
+  true
+}
+
+fn plain_count(text: [Letter], phrase: [(Letter, Bool)]) -> Size {
   var count = 0
   for start in 0..text.size {
-    if text[start..].first_items(phrase.size) == phrase { count += 1 }
+    if begins_with(text[start..], phrase) { count += 1 }
   }
 
   count
@@ -18,14 +33,14 @@ test "a phrase doesn't run from one version into another" {
   var postings = Postings.new()
   _ = postings.add(words.split("oat tea"))
   _ = postings.add(words.split("soy milk"))
-  expect postings.counts(["oat", "milk"]) == [0, 0]
-  expect postings.counts(["tea", "soy"]) == [0, 0]
-  expect postings.counts(["soy", "milk"]) == [0, 1]
+  expect postings.counts_of("oat milk") == [0, 0]
+  expect postings.counts_of("tea soy") == [0, 0]
+  expect postings.counts_of("soy milk") == [0, 1]
 }
 
 test "counts agree with a plain search, before and after versions are dropped" (
   texts: List<(List<Letter>, Bool)>,
-  phrase: Letters,
+  phrase: Wanted,
 ) {
   var postings = Postings.new(), fresh = Postings.new(), live = Set<VersionId>()
   var expected_numbers = List<VersionId?>()
@@ -37,7 +52,7 @@ test "counts agree with a plain search, before and after versions are dropped" (
 
   for size in 1..=phrase.size {
     part = phrase[..size]
-    expect postings.counts(keys_of(part)) == texts.map(((text, _)) => plain_count(text, part))
+    expect postings.counts_of(spelled(part)) == texts.map(((text, _)) => plain_count(text, part))
   }
 
   expect postings.keep_only(live) == expected_numbers

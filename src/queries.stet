@@ -2,8 +2,11 @@
 import bytes { Bytes }
 import ./words { Word }
 
+// A word to look for. If a `*` came after it, it's a beginning, which any ending may follow.
+pub data Pattern { key: Text, is_beginning: Bool = false }
+
 // Words that have to be next to each other, in this order. A single word is a phrase too.
-pub type Phrase = List<Text> where it.size > 0
+pub type Phrase = List<Pattern> where it.size > 0
 
 // A note matches if it has every phrase.
 pub data Query { phrases: List<Phrase> } where phrases.size > 0
@@ -16,29 +19,59 @@ pub data Line { number: Int, text: Text }
 
 pub Query is Bytes
 
-// Makes a phrase of each term. Returns none if there are no terms, or if one has no word in it.
-pub fn parse(terms: [Text]) -> Query? {
-  if terms.is_empty() { return none }
+pub table Mistake | message: LogLine {
+  no_terms        | "a search needs a term"
+  no_word         | "each term needs a letter or a digit"
+  stray_star      | "a * can only end a word"
+}
 
-  var phrases = List<Phrase>()
-  for term in terms {
-    phrases.push_unique(try Phrase.of(words.split(term).map(word => word.key)))
+fn parse_phrase(text: Str) -> Phrase {
+  var patterns = List<Pattern>()
+  pieces = text.split('*').list()
+  for at, piece in pieces {
+    if at > 0 and words.starts_with_word(piece) { fail Mistake.stray_star }
+    patterns.append(words.split(piece).map(word => Pattern { key: word.key }))
+    if at == pieces.size - 1 { break }
+    if not words.ends_with_word(piece) { fail Mistake.stray_star }
+    patterns[patterns.size - 1].is_beginning = true
   }
 
+  Phrase.of(patterns) else fail Mistake.no_word
+}
+
+// Makes a phrase of each term.
+pub fn parse(terms: [Text]) -> Query {
+  if terms.is_empty() { fail Mistake.no_terms }
+
+  // This mistake comes before a stray `*` in any term.
+  if terms.any(term => words.split(term).is_empty()) { fail Mistake.no_word }
+
+  var phrases = List<Phrase>()
+  for term in terms { phrases.push_unique(parse_phrase(term)) }
   Query { phrases }
 }
 
-pub spec fn occurs_at(text: [Word], phrase: [Text], start: Int) -> Bool {
-  0 <= start
-    and start + phrase.size <= text.size
-    and every offset in 0..phrase.size { text[start + offset].key == phrase[offset] }
+pub spec fn Pattern.fits(self, key: Text) -> Bool {
+  key == @key or (@is_beginning and @key.bytes.is_prefix_of(key.bytes))
 }
 
-pub spec fn occurs(text: [Word], phrase: [Text]) -> Bool {
+pub fn Pattern.accepts(self, key: Text) -> Bool {
+  claim result == @fits(key)
+
+  if @is_beginning { key.starts_with(@key) } else { key == @key }
+}
+
+pub spec fn occurs_at(text: [Word], phrase: [Pattern], start: Int) -> Bool {
+  0 <= start
+    and start + phrase.size <= text.size
+    and every offset in 0..phrase.size { phrase[offset].fits(text[start + offset].key) }
+}
+
+pub spec fn occurs(text: [Word], phrase: [Pattern]) -> Bool {
   any start in 0..text.size { occurs_at(text, phrase, start) }
 }
 
-pub spec fn occurrences(text: [Word], phrase: [Text]) -> Int {
+pub spec fn occurrences(text: [Word], phrase: [Pattern]) -> Int {
   range_list(0, text.size).count(start => occurs_at(text, phrase, start))
 }
 
@@ -54,7 +87,7 @@ pub spec fn Query.is_tallied(self, text: [Word], tally: Tally) -> Bool {
 }
 
 // Whether a word of one of the phrase's matches is on the line with this index.
-spec fn is_on_line(text: [Word], phrase: [Text], line: Int) -> Bool {
+spec fn is_on_line(text: [Word], phrase: [Pattern], line: Int) -> Bool {
   any start in 0..text.size {
     occurs_at(text, phrase, start)
       and any word in text[start..start + phrase.size] { word.line == line }
@@ -65,8 +98,8 @@ fn is_at(text: [Word], phrase: Phrase, start: Size) -> Bool {
   claim result == occurs_at(text, phrase, start)
 
   if phrase.size > text.size - start { return false }
-  for offset, key in phrase {
-    if text[start + offset].key != key { return false }
+  for offset, pattern in phrase {
+    if not pattern.accepts(text[start + offset].key) { return false }
   }
 
   true

@@ -1,6 +1,4 @@
-fn query_of(terms: Str) -> Query {
-  parse(terms.split(',').map(term => copy term)) else panic("each term has a word")
-}
+fn query_of(terms: Str) -> Query { parse(terms.split(',').map(term => copy term)) }
 
 fn shown(terms: Str, text: Str) -> Text {
   lines = query_of(terms).matching_lines(text) else return "no match"
@@ -8,18 +6,31 @@ fn shown(terms: Str, text: Str) -> Text {
 }
 
 test shown {
-  "milk", "tea\r\nOat MILK\r\nmilky"   => "2:Oat MILK"
-  "milk,tea", "milk\nbread\ntea, milk" => "1:milk|3:tea, milk"
-  "milk,tea", "milk"                   => "no match"
-  "oat milk", "milk oat"               => "no match"
-  "oat milk", "oat and milk"           => "no match"
-  "oat milk", "oat\noat\n\n- milk"     => "2:oat|4:- milk"
-  "milk", ""                           => "no match"
+  "milk", "tea\r\nOat MILK\r\nmilky"         => "2:Oat MILK"
+  "milk,tea", "milk\nbread\ntea, milk"       => "1:milk|3:tea, milk"
+  "milk,tea", "milk"                         => "no match"
+  "oat milk", "milk oat"                     => "no match"
+  "oat milk", "oat and milk"                 => "no match"
+  "oat milk", "oat\noat\n\n- milk"           => "2:oat|4:- milk"
+  "budg*", "budg\nBudgeting\nrebudget\nbud"  => "1:budg|2:Budgeting"
+  "renew* pass*", "renewed\npassports\npass" => "1:renewed|2:passports"
+  "oat mil*", "oats milk"                    => "no match"
+  "oat* mil", "oats milk"                    => "no match"
+  "ist*", "İstanbul"                         => "1:İstanbul"
+  "caf*", "café\ncafe\u{301}"                => "1:café|2:cafe\u{301}"
+  "cafe*", "café\ncafe\u{301}"               => "no match"
+  "CAFE\u{301}*", "cafés\ncafes"             => "1:cafés"
+  "stras*", "Straße"                         => "1:Straße"
+  "οδος*", "οδοστρωμα"                       => "1:οδοστρωμα"
+  "하*", "한\n하나"                          => "2:하나"
+  "क*", "कि"                                 => "1:कि"
+  "col r", "col*r"                           => "1:col*r"
+  "milk", ""                                 => "no match"
 }
 
 test "a term needs a word, and a repeated one counts once" {
-  expect parse([]) is none
-  expect parse(["milk", "--"]) is none
+  expect parse([]) fails :no_terms
+  expect parse(["milk", "--"]) fails :no_word
   expect query_of("milk,MILK") == query_of("milk")
 }
 
@@ -28,7 +39,39 @@ test "a tally counts each phrase, even where it overlaps itself" {
 }
 
 test "any text is found by its own words, and the tally agrees" (text: Text, other: Text) {
-  query = parse([text]) else return
+  // In a note, a * is only punctuation.
+  query = parse([text.replace("*", " ")]) catch :no_word { return }
   expect query.matching_lines("{other}\n{text}") is not none
   expect query.tally(other).is_match() == (query.matching_lines(other) is not none)
+}
+
+fn spelled(phrase: Phrase) -> Text {
+  phrase.map(pattern => pattern.key + if pattern.is_beginning { "*" } else { "" }).join(" ")
+}
+
+fn parsed(terms: Str) -> Text {
+  query = query_of(terms) catch mistake { return mistake.name }
+  query.phrases.map(phrase => spelled(phrase)).join(",")
+}
+
+test parsed {
+  "Renew*  the pass*." => "renew* the pass*"
+  "don*'t 20*"         => "don* t 20*"
+  "tea,tea*,TEA*"      => "tea,tea*"
+  "cafe\u{301}*"       => "café*"
+  "東京*"              => "東 京*"
+  "葛\u{e0100}*"       => "葛*"
+  "*ing"               => "stray_star"
+  "col*r"              => "stray_star"
+  "budg**"             => "stray_star"
+  "budg *"             => "stray_star"
+  "* budg"             => "stray_star"
+  "budg.*"             => "stray_star"
+  "budg*2"             => "stray_star"
+  "caf*é"              => "stray_star"
+  "東*京"              => "stray_star"
+  "a \u{301}*"         => "stray_star"
+  "a*\u{301}*"         => "stray_star"
+  "*"                  => "no_word"
+  "col*r,?"            => "no_word"
 }

@@ -1,7 +1,7 @@
 import ./queries
 
 fn ranked(terms: [Text], notes: [(Str, Str)]) -> Text {
-  query = queries.parse(terms) else panic("each term has a word")
+  query = queries.parse(terms)
   var ranking = Ranking.new(query)
   for (path, text) in notes {
     ranking.add(path, versions.fingerprint_of(text), query.tally(text))
@@ -61,7 +61,7 @@ fn split_all(texts: [Text]) -> List<List<Text>> {
 
 // Each note is named by its index in `texts`.
 fn check_against_definition(terms: [Text], texts: [Text]) {
-  query = queries.parse(terms) else panic("each term has a word")
+  query = queries.parse(terms)
   var ranking = Ranking.new(query)
   for at, text in texts {
     ranking.add(at.zero_pad(3), versions.fingerprint_of(text), query.tally(text))

@@ -23,7 +23,7 @@ fn Tracker.settle(edit self) {
 }
 
 fn Tracker.find(edit self, phrase: Text) -> search.Results {
-  query = queries.parse([phrase]) else panic("the phrase has a word")
+  query = queries.parse([phrase])
   search.run(io.Folder.open_to_read("notes"), query, none, () => @shortlist(query))
 }
 
@@ -273,7 +273,7 @@ test "searches agree with a model at any time, and with a new index in the end" 
   var fresh = start_tracker()
   fresh.settle()
   for phrase in phrases {
-    query = queries.parse([phrase]) else panic("the phrase has a word")
+    query = queries.parse([phrase])
     expect tracker.index.waiting() == []
     expect tracker.shortlist(query).unindexed.size == tracker.find(phrase).skipped.size
     expect tracker.shortlist(query).ranking.best_first()
@@ -321,7 +321,7 @@ test "a save that comes after the watcher's answer isn't taken for growth" {
   write("a", "ffff\n")
   tracker.settle()
   if each(false, true) { file_details.chmod("notes/a", 0o600) }  // Now it's waiting.
-  query = queries.parse(["ffff"]) else panic("the phrase has a word")
+  query = queries.parse(["ffff"])
   shortlist = tracker.shortlist(query)
   save_more()
   file = half_overwrite()

@@ -11,13 +11,17 @@ pub data Word { key: Text, line: Size }
 // - `decorates`: it's an accent or another mark, which belongs to the character before it.
 type Role = joins | stands_alone | decorates | separates
 
+// These only choose a shape for the character before them.
+fn is_variation_selector(c: Char) -> Bool {
+  c is '\u{fe00}'..='\u{fe0f}' | '\u{e0100}'..='\u{e01ef}'
+}
+
 fn role_of(c: Char) -> Role {
   if Int(c) < 0x80 {
     return if c is 'a'..='z' | 'A'..='Z' | '0'..='9' { :joins } else { :separates }
   }
 
-  // These only choose a shape for the character before them.
-  if c is '\u{fe00}'..='\u{fe0f}' | '\u{e0100}'..='\u{e01ef}' { return :separates }
+  if is_variation_selector(c) { return :separates }
 
   category = unicode.category(c)
   if category is :nonspacing_mark | :spacing_mark | :enclosing_mark { return :decorates }
@@ -80,4 +84,14 @@ pub fn split(text: Str) -> List<Word> {
 
   if current is not :separates { words.push(Word { key: key_of(text[start..]), line }) }
   words
+}
+
+pub fn starts_with_word(text: Str) -> Bool {
+  text.char_list().first() is some(c) and role_of(c) is :joins | :stands_alone
+}
+
+pub fn ends_with_word(text: Str) -> Bool {
+  text.char_list().last_where(c => role_of(c) is not :decorates and not is_variation_selector(c))
+      is some(base)
+    and role_of(base) is :joins | :stands_alone
 }
