@@ -277,7 +277,7 @@ pub fn Index.shortlist(self, query: Query, take skipped: List<Skipped>) -> Short
 
   claim result.skipped == skipped
 
-  counts = query.phrases.map(phrase => @postings.counts(phrase))
+  counts = query.terms.map(term => @postings.counts(term))
   var ranked = Ranking.new(query), unindexed = List<Unindexed>()
   for path, note in @notes {
     if note.is_current and note.indexed is some(indexed) {

@@ -849,3 +849,43 @@ const stray_star = CommandResult { exit_code: 2, stderr: "notesearch: a * can on
 test "a * that doesn't end a word is an error" {
   with_notes(() => expect find("milk {each("'*ing'", "'col*r'", "'budg**'")}") == stray_star)
 }
+
+test "beginnings are compared as whole words are" {
+  check_search(
+    "'budg*' 'cafe*|ist*'",
+    [
+      ("a.md", "Budgeting\nrebudget\nbudg\nbud\ncafé\ncafe\u{301}s\nCafeteria\nİstanbul\n"),
+      ("b.md", "Budget for the café\n"),
+    ],
+    CommandResult { stdout: "a.md\n  1: Budgeting\n  3: budg\n  7: Cafeteria\n  8: İstanbul\n" },
+  )
+}
+
+test "alternatives that start together count once, and all show their lines" {
+  check_search(
+    "'oat | oat milk|o*'",
+    [("a.md", "Oat\nmilk\nmilk\n"), ("b.md", "Olives\nrice\nonions\n"), ("c.md", "Goat milk\n")],
+    CommandResult { stdout: "b.md\n  1: Olives\n  3: onions\na.md\n  1: Oat\n  2: milk\n" },
+  )
+}
+
+test "terms with the same alternatives count once" {
+  check_search(
+    "'car|bike' 'oil|wax' 'WAX|oil'",
+    [
+      ("a.md", "car oil oil\n"),
+      ("b.md", "car bike oil\n"),
+      ("c.md", "car bike\n"),
+      ("d.md", "oil\n"),
+      ("e.md", "oil\n"),
+    ],
+    CommandResult { stdout: "b.md\n  1: car bike oil\na.md\n  1: car oil oil\n" },
+  )
+}
+
+const no_word = CommandResult {
+  exit_code: 2,
+  stderr: "notesearch: each term needs a letter or a digit\n",
+}
+
+test "each alternative needs a word" { check_search("'tea|'", [("a.md", "tea|\n")], no_word) }

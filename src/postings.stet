@@ -3,7 +3,7 @@
 part proofs/postings
 
 import bytes { Bytes }
-import ./queries { Pattern, Phrase }
+import ./queries { Pattern, Phrase, Term }
 import ./words { Word }
 
 pub type VersionId = u32
@@ -184,15 +184,29 @@ fn Postings.starts_of(self, phrase: Phrase) -> List<Place> {
   starts
 }
 
-// Returns how many times each version has the phrase, by the version's number.
-pub fn Postings.counts(self, phrase: Phrase) -> List<Size> {
+spec fn Postings.has_term(self, term: [Phrase], version: Int, start: Int) -> Bool {
+  any phrase in term { @has_phrase(phrase, version, start) }
+}
+
+fn Postings.starts_of_any(self, term: Term) -> List<Place> {
+  claim is_in_order(result)
+  claim every version: Int, start: Int {
+    has_place(result, version, start) == @has_term(term, version, start)
+  }
+
+  if term is [only] { return @starts_of(only) }
+  in_order(term.flat_map(phrase => @starts_of(phrase)))
+}
+
+// Returns how many times each version has the term, by the version's number.
+pub fn Postings.counts(self, term: Term) -> List<Size> {
   claim result.size == @version_count
   claim every version: VersionId, text: List<Word> {
-    if @holds(version, text) { result[version] == queries.occurrences(text, phrase) }
+    if @holds(version, text) { result[version] == queries.occurrences(text, term) }
   }
 
   var counts = List.filled(@version_count, Size(0))
-  starts = @starts_of(phrase)
+  starts = @starts_of_any(term)
   for done, start in starts {
     invariant every version, count in counts {
       count == starts[..done].count(place => place.version == version)
@@ -202,9 +216,9 @@ pub fn Postings.counts(self, phrase: Phrase) -> List<Size> {
   }
 
   prove every version: VersionId, text: List<Word> {
-    if @holds(version, text) { counts[version] == queries.occurrences(text, phrase) }
+    if @holds(version, text) { counts[version] == queries.occurrences(text, term) }
   } by {
-    counts_occurrences(self, starts, phrase, version, text)
+    counts_occurrences(self, starts, term, version, text)
   }
 
   counts

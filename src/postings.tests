@@ -9,7 +9,7 @@ fn spelled(phrase: [(Letter, Bool)]) -> Text {
   phrase.map(((letter, has_star)) => letter.name + if has_star { "*" } else { "" }).join(" ")
 }
 
-fn Postings.counts_of(self, term: Text) -> List<Size> { @counts(queries.parse([term]).phrases[0]) }
+fn Postings.counts_of(self, term: Text) -> List<Size> { @counts(queries.parse([term]).terms[0]) }
 
 fn begins_with(text: [Letter], phrase: [(Letter, Bool)]) -> Bool {
   for at, (letter, has_star) in phrase {
@@ -20,10 +20,10 @@ fn begins_with(text: [Letter], phrase: [(Letter, Bool)]) -> Bool {
   true
 }
 
-fn plain_count(text: [Letter], phrase: [(Letter, Bool)]) -> Size {
+fn plain_count(text: [Letter], term: [Wanted]) -> Size {
   var count = 0
   for start in 0..text.size {
-    if begins_with(text[start..], phrase) { count += 1 }
+    if term.any(phrase => begins_with(text[start..], phrase)) { count += 1 }
   }
 
   count
@@ -41,6 +41,7 @@ test "a phrase doesn't run from one version into another" {
 test "counts agree with a plain search, before and after versions are dropped" (
   texts: List<(List<Letter>, Bool)>,
   phrase: Wanted,
+  others: List<Wanted>,
 ) {
   var postings = Postings.new(), fresh = Postings.new(), live = Set<VersionId>()
   var expected_numbers = List<VersionId?>()
@@ -51,8 +52,11 @@ test "counts agree with a plain search, before and after versions are dropped" (
   }
 
   for size in 1..=phrase.size {
-    part = phrase[..size]
-    expect postings.counts_of(spelled(part)) == texts.map(((text, _)) => plain_count(text, part))
+    for count in 0..=others.size {
+      term: List<Wanted> = ([phrase] + others[..count]).map(whole => copy whole.first_items(size))
+      expect postings.counts_of(term.map(part => spelled(part)).join("|"))
+        == texts.map(((text, _)) => plain_count(text, term))
+    }
   }
 
   expect postings.keep_only(live) == expected_numbers

@@ -8,15 +8,19 @@ pub data Pattern { key: Text, is_beginning: Bool = false }
 // Words that have to be next to each other, in this order. A single word is a phrase too.
 pub type Phrase = List<Pattern> where it.size > 0
 
-// A note matches if it has every phrase.
-pub data Query { phrases: List<Phrase> } where phrases.size > 0
+// A note has a term if it has any of these alternatives.
+pub type Term = List<Phrase> where it.size > 0
 
-// How often one note has each of a query's phrases, and how many words it has in all.
+// A note matches if it has every term.
+pub data Query { terms: List<Term> } where terms.size > 0
+
+// How often one note has each of a query's terms, and how many words it has in all.
 pub data Tally { counts: List<Size>, word_count: Size }
 
 // A matching line. The first line's number is 1.
 pub data Line { number: Int, text: Text }
 
+Pattern is Ordered
 pub Query is Bytes
 
 pub table Mistake | message: LogLine {
@@ -39,16 +43,27 @@ fn parse_phrase(text: Str) -> Phrase {
   Phrase.of(patterns) else fail Mistake.no_word
 }
 
-// Makes a phrase of each term.
-pub fn parse(terms: [Text]) -> Query {
-  if terms.is_empty() { fail Mistake.no_terms }
+// The alternatives are sorted, so that terms with the same set of them are equal.
+fn parse_term(text: Str) -> Term {
+  var phrases = text.split('|').map(alternative => parse_phrase(alternative))
+  phrases.sort()
+  phrases.dedup()
+  phrases
+}
+
+fn lacks_word(term: Str) -> Bool {
+  term.split('|').any(alternative => words.split(alternative).is_empty())
+}
+
+pub fn parse(wanted: [Text]) -> Query {
+  if wanted.is_empty() { fail Mistake.no_terms }
 
   // This mistake comes before a stray `*` in any term.
-  if terms.any(term => words.split(term).is_empty()) { fail Mistake.no_word }
+  if wanted.any(term => lacks_word(term)) { fail Mistake.no_word }
 
-  var phrases = List<Phrase>()
-  for term in terms { phrases.push_unique(parse_phrase(term)) }
-  Query { phrases }
+  var terms = List<Term>()
+  for term in wanted { terms.push_unique(parse_term(term)) }
+  Query { terms }
 }
 
 pub spec fn Pattern.fits(self, key: Text) -> Bool {
@@ -67,30 +82,40 @@ pub spec fn occurs_at(text: [Word], phrase: [Pattern], start: Int) -> Bool {
     and every offset in 0..phrase.size { phrase[offset].fits(text[start + offset].key) }
 }
 
-pub spec fn occurs(text: [Word], phrase: [Pattern]) -> Bool {
-  any start in 0..text.size { occurs_at(text, phrase, start) }
+pub spec fn starts_at(text: [Word], term: [Phrase], start: Int) -> Bool {
+  any phrase in term { occurs_at(text, phrase, start) }
 }
 
-pub spec fn occurrences(text: [Word], phrase: [Pattern]) -> Int {
-  range_list(0, text.size).count(start => occurs_at(text, phrase, start))
+pub spec fn occurs(text: [Word], term: [Phrase]) -> Bool {
+  any start in 0..text.size { starts_at(text, term, start) }
+}
+
+// A position counts once, however many alternatives start there.
+pub spec fn occurrences(text: [Word], term: [Phrase]) -> Int {
+  range_list(0, text.size).count(start => starts_at(text, term, start))
 }
 
 pub spec fn Query.matches(self, text: [Word]) -> Bool {
-  every phrase in @phrases { occurs(text, phrase) }
+  every term in @terms { occurs(text, term) }
 }
 
 // Whether `tally` is the right one for this text, however it was worked out.
 pub spec fn Query.is_tallied(self, text: [Word], tally: Tally) -> Bool {
   tally.word_count == text.size
-    and tally.counts.size == @phrases.size
-    and every at, phrase in @phrases { tally.counts[at] == occurrences(text, phrase) }
+    and tally.counts.size == @terms.size
+    and every at, term in @terms { tally.counts[at] == occurrences(text, term) }
 }
 
-// Whether a word of one of the phrase's matches is on the line with this index.
-spec fn is_on_line(text: [Word], phrase: [Pattern], line: Int) -> Bool {
+// Whether the phrase starts here, and has a word on the line with this index.
+spec fn reaches_line(text: [Word], phrase: [Pattern], start: Int, line: Int) -> Bool {
+  occurs_at(text, phrase, start)
+    and any word in text[start..start + phrase.size] { word.line == line }
+}
+
+// Whether a word of a match, by any alternative, is on the line with this index.
+spec fn is_on_line(text: [Word], term: [Phrase], line: Int) -> Bool {
   any start in 0..text.size {
-    occurs_at(text, phrase, start)
-      and any word in text[start..start + phrase.size] { word.line == line }
+    any phrase in term { reaches_line(text, phrase, start, line) }
   }
 }
 
@@ -105,19 +130,19 @@ fn is_at(text: [Word], phrase: Phrase, start: Size) -> Bool {
   true
 }
 
-// Returns each position at which the phrase starts.
-fn starts_of(text: [Word], phrase: Phrase) -> List<Size> {
-  claim every start in result { occurs_at(text, phrase, start) }
+// Returns each position at which the term starts.
+fn starts_of(text: [Word], term: Term) -> List<Size> {
+  claim every start in result { starts_at(text, term, start) }
   claim every start in 0..text.size {
-    if occurs_at(text, phrase, start) { result.has(start) }
+    if starts_at(text, term, start) { result.has(start) }
   }
 
-  claim result.size == occurrences(text, phrase)
-  claim result.is_empty() == not occurs(text, phrase)
+  claim result.size == occurrences(text, term)
+  claim result.is_empty() == not occurs(text, term)
 
   var starts = List<Size>()
   for start in 0..text.size {
-    if is_at(text, phrase, start) { starts.push(start) }
+    if term.any(phrase => is_at(text, phrase, start)) { starts.push(start) }
   }
 
   starts
@@ -127,7 +152,7 @@ pub fn Query.tally(self, text: Str) -> Tally {
   claim @is_tallied(words.split(text), result)
 
   found = words.split(text)
-  Tally { counts: @phrases.map(phrase => starts_of(found, phrase).size), word_count: found.size }
+  Tally { counts: @terms.map(term => starts_of(found, term).size), word_count: found.size }
 }
 
 // A right tally shows whether the text matches.
@@ -139,34 +164,41 @@ pub proof fn tally_decides(query: Query, text: [Word], tally: Tally) {
 
 pub fn Tally.is_match(self) -> Bool { @counts.all(count => count > 0) }
 
-// Returns the index of each line that the phrase is on, or none if the text lacks it.
-fn lines_with(text: [Word], phrase: Phrase) -> Set<Size>? {
-  claim (result is not none) == occurs(text, phrase)
+// Returns the index of each line that the term is on, or none if the text lacks it.
+fn lines_with(text: [Word], term: Term) -> Set<Size>? {
+  claim (result is not none) == occurs(text, term)
   claim if result is some(lines) {
-    lines.size > 0 and every line: Size { lines.has(line) == is_on_line(text, phrase, line) }
+    lines.size > 0 and every line: Size { lines.has(line) == is_on_line(text, term, line) }
   }
 
-  starts = starts_of(text, phrase)
+  starts = starts_of(text, term)
   if starts.is_empty() { return none }
 
   var lines = Set<Size>()
   for done, start in starts {
     invariant done == 0 or lines.size > 0
-    invariant every line in lines { is_on_line(text, phrase, line) }
+    invariant every line in lines { is_on_line(text, term, line) }
     invariant every earlier in starts[..done] {
-      every word in text[earlier..earlier + phrase.size] { lines.has(word.line) }
+      every phrase in term {
+        every line: Size {
+          if reaches_line(text, phrase, earlier, line) { lines.has(line) }
+        }
+      }
     }
 
-    for word in text[start..start + phrase.size] { _ = lines.add(word.line) }
+    for phrase in term {
+      if not is_at(text, phrase, start) { continue }
+      for word in text[start..start + phrase.size] { _ = lines.add(word.line) }
+    }
   }
 
   lines
 }
 
-// Returns the lines that have a word of a match on them, or none if the text lacks a phrase.
+// Returns the lines that have a word of a match on them, or none if the text lacks a term.
 pub fn Query.matching_lines(self, text: Str) -> List<Line>? {
-  // The text matches exactly when it has every phrase itself, and no line comes from anywhere else.
-  claim (result is not none) == every phrase in @phrases { occurs(words.split(text), phrase) }
+  // The text matches exactly when it has every term itself, and no line comes from anywhere else.
+  claim (result is not none) == every term in @terms { occurs(words.split(text), term) }
   claim if result is some(shown) {
     every line in shown { text.lines().get(line.number - 1) == line.text }
   }
@@ -175,7 +207,7 @@ pub fn Query.matching_lines(self, text: Str) -> List<Line>? {
   claim if result is some(shown) {
     every index: Size {
       (any line in shown { line.number == index + 1 })
-        == any phrase in @phrases { is_on_line(words.split(text), phrase, index) }
+        == any term in @terms { is_on_line(words.split(text), term, index) }
     }
   }
 
@@ -185,13 +217,13 @@ pub fn Query.matching_lines(self, text: Str) -> List<Line>? {
 
   found = words.split(text)
   var matching = Set<Size>()
-  for done, phrase in @phrases {
+  for done, term in @terms {
     invariant done == 0 or matching.size > 0
     invariant every index: Size {
-      matching.has(index) == any earlier in @phrases[..done] { is_on_line(found, earlier, index) }
+      matching.has(index) == any earlier in @terms[..done] { is_on_line(found, earlier, index) }
     }
 
-    matching.add_all(try lines_with(found, phrase))
+    matching.add_all(try lines_with(found, term))
   }
 
   lines = text.lines()

@@ -24,6 +24,10 @@ test shown {
   "οδος*", "οδοστρωμα"                       => "1:οδοστρωμα"
   "하*", "한\n하나"                          => "2:하나"
   "क*", "कि"                                 => "1:कि"
+  "oat milk|soy*", "oat\nsoya\nmilk"         => "2:soya"
+  "oat|oat milk", "oat\nmilk\nmilk"          => "1:oat|2:milk"
+  "oat|soy,tea|ink", "oat soy"               => "no match"
+  "oat milk", "oat|milk"                     => "1:oat|milk"
   "col r", "col*r"                           => "1:col*r"
   "milk", ""                                 => "no match"
 }
@@ -38,9 +42,13 @@ test "a tally counts each phrase, even where it overlaps itself" {
   expect query_of("a a,b,c").tally("a a a b") == Tally { counts: [2, 1, 0], word_count: 4 }
 }
 
+test "a position counts once, however many alternatives start there" {
+  expect query_of("tea|te*|tea pot,te*,tea|pot").tally("tea pot ten").counts == [2, 2, 2]
+}
+
 test "any text is found by its own words, and the tally agrees" (text: Text, other: Text) {
-  // In a note, a * is only punctuation.
-  query = parse([text.replace("*", " ")]) catch :no_word { return }
+  // In a note, * and | are only punctuation.
+  query = parse([text.replace("*", " ").replace("|", " ")]) catch :no_word { return }
   expect query.matching_lines("{other}\n{text}") is not none
   expect query.tally(other).is_match() == (query.matching_lines(other) is not none)
 }
@@ -51,27 +59,34 @@ fn spelled(phrase: Phrase) -> Text {
 
 fn parsed(terms: Str) -> Text {
   query = query_of(terms) catch mistake { return mistake.name }
-  query.phrases.map(phrase => spelled(phrase)).join(",")
+  query.terms.map(term => term.map(phrase => spelled(phrase)).join("|")).join(",")
 }
 
 test parsed {
-  "Renew*  the pass*." => "renew* the pass*"
-  "don*'t 20*"         => "don* t 20*"
-  "tea,tea*,TEA*"      => "tea,tea*"
-  "cafe\u{301}*"       => "café*"
-  "東京*"              => "東 京*"
-  "葛\u{e0100}*"       => "葛*"
-  "*ing"               => "stray_star"
-  "col*r"              => "stray_star"
-  "budg**"             => "stray_star"
-  "budg *"             => "stray_star"
-  "* budg"             => "stray_star"
-  "budg.*"             => "stray_star"
-  "budg*2"             => "stray_star"
-  "caf*é"              => "stray_star"
-  "東*京"              => "stray_star"
-  "a \u{301}*"         => "stray_star"
-  "a*\u{301}*"         => "stray_star"
-  "*"                  => "no_word"
-  "col*r,?"            => "no_word"
+  "Renew*  the pass*."   => "renew* the pass*"
+  "don*'t 20*"           => "don* t 20*"
+  "tea,tea*,TEA*"        => "tea,tea*"
+  "cafe\u{301}*"         => "café*"
+  "東京*"                => "東 京*"
+  "葛\u{e0100}*"         => "葛*"
+  "*ing"                 => "stray_star"
+  "col*r"                => "stray_star"
+  "budg**"               => "stray_star"
+  "budg *"               => "stray_star"
+  "* budg"               => "stray_star"
+  "budg.*"               => "stray_star"
+  "budg*2"               => "stray_star"
+  "caf*é"                => "stray_star"
+  "東*京"                => "stray_star"
+  "a \u{301}*"           => "stray_star"
+  "a*\u{301}*"           => "stray_star"
+  "*"                    => "no_word"
+  "soy* | oat milk|SOY*" => "oat milk|soy*"
+  "oil|wax,WAX|oil|wax"  => "oil|wax"
+  "tea*|ink"             => "ink|tea*"
+  "tea|*ink"             => "stray_star"
+  "tea|"                 => "no_word"
+  "tea||ink"             => "no_word"
+  "col*r|*"              => "no_word"
+  "col*r,?"              => "no_word"
 }

@@ -1,14 +1,14 @@
-// Orders matching notes by BM25: a phrase counts for more if it's rare in the folder, if the note
+// Orders matching notes by BM25: a term counts for more if it's rare in the folder, if the note
 // repeats it, and if the note is short.
 import bytes { Bytes }
 import ./names { NotePath }
 import ./queries { Query, Tally }
 import ./versions { Fingerprint }
 
-const saturation = 1.2      // How slowly a phrase's repeats stop adding to the score.
+const saturation = 1.2      // How slowly a term's repeats stop adding to the score.
 const length_weight = 0.75  // How much a long note is marked down.
 
-// Each phrase's part of a score is rounded to a multiple of this, so that the parts add up exactly.
+// Each term's part of a score is rounded to a multiple of this, so that the parts add up exactly.
 // Otherwise rounding could break a tie, depending on which part came first.
 const score_step = 1.0 / F64(1 << 40)
 
@@ -21,17 +21,17 @@ pub type Ranking {
   pub readonly candidates: List<Candidate> = [],
   note_count: Size = 0,
   word_count: Size = 0,
-  notes_with_phrase: List<Size>,
+  notes_with_term: List<Size>,
 }
 
 pub Ranking is Bytes
 
 pub fn Ranking.new(query: Query) -> Ranking {
-  Ranking { notes_with_phrase: List.filled(query.phrases.size, 0) }
+  Ranking { notes_with_term: List.filled(query.terms.size, 0) }
 }
 
 pub fn Ranking.add(edit self, path: NotePath, fingerprint: Fingerprint, take tally: Tally) {
-  require tally.counts.size == @notes_with_phrase.size
+  require tally.counts.size == @notes_with_term.size
 
   claim @candidates
     == if tally.word_count > 0 and tally.is_match() {
@@ -45,8 +45,8 @@ pub fn Ranking.add(edit self, path: NotePath, fingerprint: Fingerprint, take tal
 
   @note_count += 1
   @word_count += tally.word_count
-  for phrase, count in tally.counts {
-    if count > 0 { @notes_with_phrase[phrase] += 1 }
+  for term, count in tally.counts {
+    if count > 0 { @notes_with_term[term] += 1 }
   }
 
   if tally.is_match() { @candidates.push(Candidate { path, fingerprint, tally }) }
@@ -56,8 +56,8 @@ fn Ranking.score(self, tally: Tally) -> F64 {
   relative_length = F64(tally.word_count) * F64(@note_count) / F64(@word_count)
   damping = saturation * (1.0 - length_weight + length_weight * relative_length)
   var score = 0.0
-  for phrase, count in tally.counts {
-    rarity = ((F64(@note_count) + 1.0) / (F64(@notes_with_phrase[phrase]) + 0.5)).ln()
+  for term, count in tally.counts {
+    rarity = ((F64(@note_count) + 1.0) / (F64(@notes_with_term[term]) + 0.5)).ln()
     part = rarity * F64(count) / (F64(count) + damping)
     score += (part / score_step).round() * score_step
   }

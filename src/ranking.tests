@@ -10,7 +10,7 @@ fn ranked(terms: [Text], notes: [(Str, Str)]) -> Text {
   ranking.best_first().map(candidate => copy candidate.path).join(" ")
 }
 
-test "only notes with every phrase are ranked" {
+test "only notes with every term are ranked" {
   expect ranked(["x", "y"], [("a", "x"), ("b", "y x"), ("c", "")]) == "b"
   expect ranked(["x"], []) == ""
 }
@@ -29,23 +29,44 @@ test "ties go by path, whatever order the notes came in" {
 const k1 = 1.2
 const b = 0.75
 
-fn plain_count(note: [Text], phrase: [Text]) -> F64 {
+fn begins_with(note: [Text], phrase: Str) -> Bool {
+  for at, wanted in phrase.words().list() {
+    word = note.get(at) else return false
+    fits = if wanted.strip_suffix("*") is some(start) {
+      word.starts_with(start)
+    } else {
+      word == wanted
+    }
+
+    if not fits { return false }
+  }
+
+  true
+}
+
+fn plain_count(note: [Text], term: Str) -> F64 {
   var count = 0.0
   for start in 0..note.size {
-    if note[start..].starts_with(phrase) { count += 1.0 }
+    if term.split('|').any(phrase => begins_with(note[start..], phrase)) { count += 1.0 }
   }
 
   count
 }
 
-fn plain_score(note: [Text], phrases: [List<Text>], folder: [List<Text>]) -> F64 {
+fn without_repeats(terms: [Text]) -> List<Text> {
+  Set.of(
+    terms.map(term => Set.of(term.split('|').map(phrase => copy phrase)).keys().sorted().join("|"))
+  ).keys()
+}
+
+fn plain_score(note: [Text], terms: [Text], folder: [List<Text>]) -> F64 {
   notes = folder.filter(other => not other.is_empty())
   average_length = F64(notes.sum(other => other.size)) / F64(notes.size)
   var score = 0.0
-  for phrase in phrases {
-    having = F64(notes.count(other => plain_count(other, phrase) > 0.0))
+  for term in without_repeats(terms) {
+    having = F64(notes.count(other => plain_count(other, term) > 0.0))
     rarity = (1.0 + (F64(notes.size) - having + 0.5) / (having + 0.5)).ln()
-    count = plain_count(note, phrase)
+    count = plain_count(note, term)
     score += rarity * count * (k1 + 1.0)
       / (count + k1 * (1.0 - b + b * F64(note.size) / average_length))
   }
@@ -68,11 +89,10 @@ fn check_against_definition(terms: [Text], texts: [Text]) {
   }
 
   folder = split_all(texts)
-  phrases = split_all(Set.of(terms).keys())
   var expected = List<(F64, Text)>()
   for at, note in folder {
-    if not phrases.all(phrase => plain_count(note, phrase) > 0.0) { continue }
-    score = plain_score(note, phrases, folder)
+    if not terms.all(term => plain_count(note, term) > 0.0) { continue }
+    score = plain_score(note, terms, folder)
     place = expected.find_where(((other, _)) => other < score - rounding) else expected.size
     expected.insert(place, (score, at.zero_pad(3)))
   }
@@ -89,7 +109,7 @@ fn check_against_definition(terms: [Text], texts: [Text]) {
 test "the definition gives a score that was worked out by hand" {
   // ln(1 + 1.5 / 2.5) * 2 * 2.2 / (2 + 1.2 * (0.25 + 0.75 * 3 / 2))
   folder = split_all(["x x y", "x z", "y", ""])
-  expect plain_score(folder[0], [["x"]], folder).to_fixed(6) == "0.566580"
+  expect plain_score(folder[0], ["x"], folder).to_fixed(6) == "0.566580"
 }
 
 type Letter = x | y | z
@@ -102,6 +122,18 @@ test "notes are scored and ordered as BM25 is defined" (folder: Folder) {
   terms: List<Text> =
     each(["x"], ["x", "y"], ["x", "y", "z"], ["x y", "z"], ["x x"], ["x", "y", "x"])
   check_against_definition(terms, folder.map(letters => text_of(letters)))
+}
+
+test "a term is one term for BM25, however many words it stands for" (folder: Folder) {
+  terms: List<Text> = each(
+    ["x*", "z"],
+    ["x|z", "xy"],
+    ["x|x*"],
+    ["x* x*|x z|z"],
+    ["x|z", "xy", "z|x|z"],
+    ["x|x*", "x*", "z"],
+  )
+  check_against_definition(terms, folder.map(letters => text_of(letters).replace("y", "xy")))
 }
 
 test "equal scores go by path, whichever terms they come from" {

@@ -35,19 +35,19 @@ proof fn counts_one(places: [Place], version: Int, position: Int) {
 proof fn counts_occurrences(
   postings: Postings,
   starts: [Place],
-  phrase: Phrase,
+  term: Term,
   version: VersionId,
   text: [Word],
 ) {
   require is_in_order(starts) and postings.holds(version, text)
   require every start: Int {
-    has_place(starts, version, start) == postings.has_phrase(phrase, version, start)
+    has_place(starts, version, start) == postings.has_term(term, version, start)
   }
 
-  claim starts.count(place => place.version == version) == queries.occurrences(text, phrase)
+  claim starts.count(place => place.version == version) == queries.occurrences(text, term)
 
   prove every start: Int {
-    postings.has_phrase(phrase, version, start) == queries.occurs_at(text, phrase, start)
+    postings.has_term(term, version, start) == queries.starts_at(text, term, start)
   }
 
   prove every place in starts {
