@@ -1,5 +1,5 @@
 // notesearch watch FOLDER
-// notesearch search FOLDER TERM...
+// notesearch search FOLDER TERM... [--not TERM]...
 // notesearch status FOLDER
 import cli
 import io
@@ -16,20 +16,23 @@ import ./watcher
 type Command =
   // keep the folder's index up to date, until stopped
   | watch(folder: cli.File)
-  // list the notes that have every term, best first. A term of several words is a phrase
+  // list the notes that have every term, best first. A term of several words is a phrase.
+  // 'budg*' takes any ending, 'oat milk|soy*' takes either alternative, and
+  // --not 'paid in full|cancel*' leaves notes out
   | search(folder: cli.File, terms: Terms, SearchOptions)
   // say whether a watcher is running, and how far behind its index is
   | status(folder: cli.File)
 
 data SearchOptions {
-  limit: Limit?,  // list only the best N notes
+  limit: Limit?,         // list only the best N notes
+  unwanted: List<Text>,  // leave out the notes that have this term
 }
 
 type Terms = List<Text> where it.size > 0
 type Limit = Int where it >= 1
 
 Command is cli.Cli
-SearchOptions is cli.Cli { limit as "-n --limit N" }
+SearchOptions is cli.Cli { limit as "-n --limit N", unwanted as "--not TERM" }
 
 // The exit codes are grep's.
 const nothing_found: u8 = 1
@@ -67,14 +70,14 @@ fn shortlist_without_watcher(top: io.Folder, store: Cache, query: Query) -> Shor
   saved.shortlist(query, listing.skipped)
 }
 
-fn run_search(folder: Path, terms: [Text], limit: Limit?) -> u8 {
-  query = queries.parse(terms) catch mistake {
+fn run_search(folder: Path, terms: [Text], options: SearchOptions) -> u8 {
+  query = queries.parse(terms, options.unwanted) catch mistake {
     return io.report(trouble, "notesearch: {mistake.message}")
   }
 
   top = io.Folder.open_to_read(folder)
   store = Cache.of(folder)
-  show(search.run(top, query, limit, () => {
+  show(search.run(top, query, options.limit, () => {
     requests.shortlist(store, query) else shortlist_without_watcher(top, store, query)
   }))
 }
@@ -103,7 +106,7 @@ fn run(command: Command) -> u8 {
       run_watcher(folder.path())
       0
     }
-    :search(folder, terms, options) => run_search(folder.path(), terms, options.limit)
+    :search(folder, terms, options) => run_search(folder.path(), terms, options)
     :status(folder) => run_status(folder.path())
   }
 }

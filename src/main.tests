@@ -889,3 +889,83 @@ const no_word = CommandResult {
 }
 
 test "each alternative needs a word" { check_search("'tea|'", [("a.md", "tea|\n")], no_word) }
+
+test "-n counts the notes that --not leaves, and one that can't be searched is still named" {
+  check_search(
+    "'invoice*' --not 'paid in full|cancel*' -n 1 --not draft",
+    [
+      ("a.md", "Invoice\nCancelled\n"),
+      ("b.md", "Draft invoices\n"),
+      ("c.md", "Invoice paid\nin full\n"),
+      ("d.md", "Invoice 12\nPaid in part only\n"),
+      ("e.md", "Invoices to send out before the month ends\n"),
+      ("crash.md", "draft\u{0}"),
+    ],
+    CommandResult { exit_code: 2, stdout: "d.md\n  1: Invoice 12\n", stderr: not_text("crash.md") },
+  )
+}
+
+test "notes that are left out still count toward rarity" {
+  check_search(
+    "tea milk --not old",
+    [
+      ("a.md", "tea tea milk\n"),
+      ("b.md", "tea milk milk\n"),
+      ("c.md", "old tea\n"),
+      ("d.md", "tea milk\nold\n"),
+    ],
+    CommandResult { stdout: "b.md\n  1: tea milk milk\na.md\n  1: tea tea milk\n" },
+  )
+}
+
+test "--not has a term's errors, and doesn't stand in for an ordinary term" {
+  with_notes(() => {
+    write_file("notes/a.md", "Paint the door\n")
+    expect find("paint --not 'col*r'") == stray_star
+    expect find("'col*r' --not 'tea|'") == no_word and find("paint --not=") == no_word
+    result = find(each("--not paint", "paint --not"))
+    expect result.exit_code == 2 and result.stdout == ""
+  })
+}
+
+test "--not may stand wherever -n may, and nothing is found if it leaves nothing" {
+  with_notes(() => {
+    arguments = each("--not soy notes milk", "notes --not soy milk", "notes milk --not=-soy milk")
+    expect run_command("search {arguments}")
+      == CommandResult { stdout: "shopping.txt\n  2: Oat milk\n  3: more milk\n" }
+    expect find("milk --not oat") == CommandResult { exit_code: 1 }
+  })
+}
+
+test "--not goes by the version that was saved a moment ago" {
+  with_notes(() => {
+    write_file("notes/a", "tea done")
+    write_file("notes/b", "tea")
+    get_help(each(Help.all))
+    expect paths_with("tea --not done") == "b"
+    io.save("notes/a", "tea")
+    io.save("notes/b", "tea done")
+    expect paths_with("tea --not done -n 1") == "a"
+  })
+}
+
+test "wanted and unwanted terms are judged on one version, whenever a note is saved" {
+  set_time_limit(120s)
+  with_notes(() => {
+    (before, after) = each(("tea done", "ink"), ("ink", "tea done"), ("tea", "tea done"))
+    write_file("notes/a", before)
+    get_help(each(Help.no_index, Help.watcher))
+    result = find_during("'te*' --not done", () => write_file("notes/a", after))
+    expect result == CommandResult { exit_code: 1 }
+      or (before == "tea" and result == CommandResult { stdout: "a\n  1: tea\n" })
+  })
+}
+
+test "the help shows beginnings, alternatives and --not, with their quotes" {
+  with_notes(() => {
+    help = run_command(each("--help", "search --help")).stdout
+    for example in ["'budg*'", "'oat milk|soy*'", "--not 'paid in full|cancel*'"] {
+      expect help.contains(example)
+    }
+  })
+}

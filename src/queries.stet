@@ -11,11 +11,12 @@ pub type Phrase = List<Pattern> where it.size > 0
 // A note has a term if it has any of these alternatives.
 pub type Term = List<Phrase> where it.size > 0
 
-// A note matches if it has every term.
-pub data Query { terms: List<Term> } where terms.size > 0
+// A note matches if it has every one of `terms`, and none of `unwanted`.
+pub data Query { terms: List<Term>, unwanted: List<Term> = [] } where terms.size > 0
 
-// How often one note has each of a query's terms, and how many words it has in all.
-pub data Tally { counts: List<Size>, word_count: Size }
+// How often one note has each of a query's `terms`, how many words it has in all, and whether it
+// has an unwanted term.
+pub data Tally { counts: List<Size>, word_count: Size, has_unwanted: Bool = false }
 
 // A matching line. The first line's number is 1.
 pub data Line { number: Int, text: Text }
@@ -55,15 +56,15 @@ fn lacks_word(term: Str) -> Bool {
   term.split('|').any(alternative => words.split(alternative).is_empty())
 }
 
-pub fn parse(wanted: [Text]) -> Query {
+pub fn parse(wanted: [Text], unwanted: [Text] = []) -> Query {
   if wanted.is_empty() { fail Mistake.no_terms }
 
   // This mistake comes before a stray `*` in any term.
-  if wanted.any(term => lacks_word(term)) { fail Mistake.no_word }
+  if (wanted + unwanted).any(term => lacks_word(term)) { fail Mistake.no_word }
 
   var terms = List<Term>()
   for term in wanted { terms.push_unique(parse_term(term)) }
-  Query { terms }
+  Query { terms, unwanted: unwanted.map(term => parse_term(term)) }
 }
 
 pub spec fn Pattern.fits(self, key: Text) -> Bool {
@@ -95,13 +96,18 @@ pub spec fn occurrences(text: [Word], term: [Phrase]) -> Int {
   range_list(0, text.size).count(start => starts_at(text, term, start))
 }
 
+spec fn Query.excludes(self, text: [Word]) -> Bool {
+  any term in @unwanted { occurs(text, term) }
+}
+
 pub spec fn Query.matches(self, text: [Word]) -> Bool {
-  every term in @terms { occurs(text, term) }
+  not @excludes(text) and every term in @terms { occurs(text, term) }
 }
 
 // Whether `tally` is the right one for this text, however it was worked out.
 pub spec fn Query.is_tallied(self, text: [Word], tally: Tally) -> Bool {
   tally.word_count == text.size
+    and tally.has_unwanted == @excludes(text)
     and tally.counts.size == @terms.size
     and every at, term in @terms { tally.counts[at] == occurrences(text, term) }
 }
@@ -148,11 +154,21 @@ fn starts_of(text: [Word], term: Term) -> List<Size> {
   starts
 }
 
+fn Query.finds_unwanted(self, text: [Word]) -> Bool {
+  claim result == @excludes(text)
+
+  @unwanted.any(term => not starts_of(text, term).is_empty())
+}
+
 pub fn Query.tally(self, text: Str) -> Tally {
   claim @is_tallied(words.split(text), result)
 
   found = words.split(text)
-  Tally { counts: @terms.map(term => starts_of(found, term).size), word_count: found.size }
+  Tally {
+    counts: @terms.map(term => starts_of(found, term).size),
+    word_count: found.size,
+    has_unwanted: @finds_unwanted(found),
+  }
 }
 
 // A right tally shows whether the text matches.
@@ -162,7 +178,7 @@ pub proof fn tally_decides(query: Query, text: [Word], tally: Tally) {
   claim query.matches(text) == (tally.word_count > 0 and tally.is_match())
 }
 
-pub fn Tally.is_match(self) -> Bool { @counts.all(count => count > 0) }
+pub fn Tally.is_match(self) -> Bool { not @has_unwanted and @counts.all(count => count > 0) }
 
 // Returns the index of each line that the term is on, or none if the text lacks it.
 fn lines_with(text: [Word], term: Term) -> Set<Size>? {
@@ -195,10 +211,11 @@ fn lines_with(text: [Word], term: Term) -> Set<Size>? {
   lines
 }
 
-// Returns the lines that have a word of a match on them, or none if the text lacks a term.
+// Returns the lines that have a word of a match on them, or none if the text doesn't match.
 pub fn Query.matching_lines(self, text: Str) -> List<Line>? {
-  // The text matches exactly when it has every term itself, and no line comes from anywhere else.
-  claim (result is not none) == every term in @terms { occurs(words.split(text), term) }
+  // The text matches exactly when it has every wanted term itself and no unwanted one, and no line
+  // comes from anywhere else.
+  claim (result is not none) == @matches(words.split(text))
   claim if result is some(shown) {
     every line in shown { text.lines().get(line.number - 1) == line.text }
   }
@@ -216,6 +233,8 @@ pub fn Query.matching_lines(self, text: Str) -> List<Line>? {
   }
 
   found = words.split(text)
+  if @finds_unwanted(found) { return none }
+
   var matching = Set<Size>()
   for done, term in @terms {
     invariant done == 0 or matching.size > 0

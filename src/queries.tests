@@ -46,6 +46,13 @@ test "a position counts once, however many alternatives start there" {
   expect query_of("tea|te*|tea pot,te*,tea|pot").tally("tea pot ten").counts == [2, 2, 2]
 }
 
+test "an unwanted term rules a text out, wherever it is" {
+  query = parse(["tea"], ["old", "paid in full|cancel*"])
+  text = each("Old tea", "tea\n\nCancelled", "paid\nin full, tea")
+  expect query.matching_lines(text) is none and not query.tally(text).is_match()
+  expect query.matching_lines("older\ntea\npaid in part") == [Line { number: 2, text: "tea" }]
+}
+
 test "any text is found by its own words, and the tally agrees" (text: Text, other: Text) {
   // In a note, * and | are only punctuation.
   query = parse([text.replace("*", " ").replace("|", " ")]) catch :no_word { return }
@@ -89,4 +96,50 @@ test parsed {
   "tea||ink"             => "no_word"
   "col*r|*"              => "no_word"
   "col*r,?"              => "no_word"
+}
+
+// Parts of terms and notes, with the characters that words are most easily misread around.
+const pieces: List<Text> = [
+  "e",
+  "E",
+  "é",
+  "\u{301}",
+  "\u{323}",
+  "İ",
+  "ß",
+  "s",
+  "東",
+  "\u{fe0f}",
+  "2",
+  " ",
+  "\n",
+  "'",
+  "*",
+  "|",
+]
+
+type Pieces = List<u8> where it.size <= 8
+
+fn text_from(picks: [u8]) -> Text { picks.map(pick => pieces[pick % pieces.size]).join("") }
+
+test "adding a * or an alternative to a term never loses a line" (typed: Pieces, more: Pieces) {
+  (term, other) = (text_from(typed), text_from(more))
+  narrow = parse([term]) catch _ { return }
+  text = "{other}\n{term}\n{term}{other}"
+  lines = narrow.matching_lines(text) else panic("a term finds itself")
+
+  var wider: List<Text> = ["{term}|{other}", "{other}|{term}"]
+  for at in 0..=typed.size {
+    wider.push("{text_from(typed[..at])}*{text_from(typed[at..])}")
+  }
+
+  for wide_term in wider {
+    // A * before an accent cuts the word in two, which doesn't widen it.
+    if words.split(wide_term) != words.split(term) and wide_term.count("|") == term.count("|") {
+      continue
+    }
+
+    wide = parse([wide_term]) catch _ { continue }
+    expect wide.matching_lines(text) is some(found) and lines.all(line => found.has(line))
+  }
 }

@@ -43,6 +43,7 @@ pub fn Ranking.add(edit self, path: NotePath, fingerprint: Fingerprint, take tal
   // Pictures and other attachments mustn't make the average note look short.
   if tally.word_count == 0 { return }
 
+  // A note with an unwanted term counts here too, so that the others keep their order.
   @note_count += 1
   @word_count += tally.word_count
   for term, count in tally.counts {

@@ -81,8 +81,8 @@ fn split_all(texts: [Text]) -> List<List<Text>> {
 }
 
 // Each note is named by its index in `texts`.
-fn check_against_definition(terms: [Text], texts: [Text]) {
-  query = queries.parse(terms)
+fn check_against_definition(terms: [Text], texts: [Text], unwanted: [Text] = []) {
+  query = queries.parse(terms, unwanted)
   var ranking = Ranking.new(query)
   for at, text in texts {
     ranking.add(at.zero_pad(3), versions.fingerprint_of(text), query.tally(text))
@@ -92,6 +92,7 @@ fn check_against_definition(terms: [Text], texts: [Text]) {
   var expected = List<(F64, Text)>()
   for at, note in folder {
     if not terms.all(term => plain_count(note, term) > 0.0) { continue }
+    if unwanted.any(term => plain_count(note, term) > 0.0) { continue }
     score = plain_score(note, terms, folder)
     place = expected.find_where(((other, _)) => other < score - rounding) else expected.size
     expected.insert(place, (score, at.zero_pad(3)))
@@ -134,6 +135,11 @@ test "a term is one term for BM25, however many words it stands for" (folder: Fo
     ["x|x*", "x*", "z"],
   )
   check_against_definition(terms, folder.map(letters => text_of(letters).replace("y", "xy")))
+}
+
+test "unwanted terms take notes out, and change no score" (folder: Folder) {
+  unwanted: List<Text> = each(["z"], ["z z", "y x"], ["x z*|z y"], ["x"])
+  check_against_definition(["x", "y"], folder.map(letters => text_of(letters)), unwanted)
 }
 
 test "equal scores go by path, whichever terms they come from" {

@@ -128,7 +128,7 @@ fn Attempt.find_results(
 
   claim (old @skipped).is_prefix_of(result.skipped)
 
-  // Only a note that was read, and has every term, is a hit.
+  // Only a note that was read, and matches, is a hit.
   claim every hit in result.hits {
     any Attempt.read(_, _, path, _) returned some(version) {
       path == hit.path and query.matching_lines(version.text) == hit.lines
@@ -136,7 +136,7 @@ fn Attempt.find_results(
   }
 
   // Unless there's a limit, a note that's waiting or proposed is only left out if a read of it
-  // failed or lacked a term.
+  // failed or didn't match.
   claim if limit is none {
     every note in shortlist.unindexed { is_settled(query, note.path, result.hits) }
   }

@@ -22,8 +22,8 @@ fn Tracker.settle(edit self) {
   for path in @index.waiting() { @index_note(io.Folder.open_to_read("notes"), path) }
 }
 
-fn Tracker.find(edit self, phrase: Text) -> search.Results {
-  query = queries.parse([phrase])
+fn Tracker.find(edit self, term: Text, unwanted: [Text] = []) -> search.Results {
+  query = queries.parse([term], unwanted)
   search.run(io.Folder.open_to_read("notes"), query, none, () => @shortlist(query))
 }
 
@@ -225,15 +225,20 @@ fn apply(step: Step, edit model: Map<Spot, Contents>) {
   }
 }
 
-const phrases: List<Text> = ["milk", "oat milk", "soy"]
+// A term, the unwanted ones, and the contents that match.
+const searches: List<(Text, List<Text>, List<Contents>)> = [
+  ("milk", [], [:oat, :soy, :reversed, :both]),
+  ("oat milk", [], [:oat, :both]),
+  ("soy", [], [:soy, :both]),
+  ("m* o*|soy", ["s* oat"], [:soy, :reversed]),
+]
 
 fn Tracker.check_against(edit self, model: Map<Spot, Contents>) {
   notes = model.filter((spot, _) => spot.shelf.is_searched and spot.name.is_note)
   named = notes.filter((spot, contents) => contents is :damaged and spot.name.should_be_text)
-  for phrase in phrases {
-    found =
-      notes.filter((_, contents) => contents is not :damaged and contents.text.contains(phrase))
-    results = @find(phrase)
+  for (term, unwanted, matching) in searches {
+    found = notes.filter((_, contents) => matching.has(contents))
+    results = @find(term, unwanted)
     expect results.hits.map(hit => "{hit.path}").sorted()
       == found.map((spot, _) => spot.path()).sorted()
     expect skipped_paths(results).sorted() == named.map((spot, _) => spot.path()).sorted()
@@ -272,10 +277,10 @@ test "searches agree with a model at any time, and with a new index in the end" 
   // The results are checked against the files, which could hide a wrong index. So compare that too.
   var fresh = start_tracker()
   fresh.settle()
-  for phrase in phrases {
-    query = queries.parse([phrase])
+  for (term, unwanted, _) in searches {
+    query = queries.parse([term], unwanted)
     expect tracker.index.waiting() == []
-    expect tracker.shortlist(query).unindexed.size == tracker.find(phrase).skipped.size
+    expect tracker.shortlist(query).unindexed.size == tracker.find(term, unwanted).skipped.size
     expect tracker.shortlist(query).ranking.best_first()
       == fresh.shortlist(query).ranking.best_first()
   }
