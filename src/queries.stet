@@ -147,6 +147,16 @@ fn starts_of(text: [Word], term: Term) -> List<Size> {
   claim result.is_empty() == not occurs(text, term)
 
   var starts = List<Size>()
+
+  // Most terms have one alternative, and are found faster without a loop over them at each word.
+  if term is [only] {
+    for start in 0..text.size {
+      if is_at(text, only, start) { starts.push(start) }
+    }
+
+    return starts
+  }
+
   for start in 0..text.size {
     if term.any(phrase => is_at(text, phrase, start)) { starts.push(start) }
   }

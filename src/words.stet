@@ -16,7 +16,8 @@ fn is_variation_selector(c: Char) -> Bool {
   c is '\u{fe00}'..='\u{fe0f}' | '\u{e0100}'..='\u{e01ef}'
 }
 
-fn role_of(c: Char) -> Role {
+// Without `inline`, reading notes takes about a tenth longer.
+inline fn role_of(c: Char) -> Role {
   if Int(c) < 0x80 {
     return if c is 'a'..='z' | 'A'..='Z' | '0'..='9' { :joins } else { :separates }
   }
