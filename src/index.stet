@@ -278,12 +278,14 @@ pub fn Index.shortlist(self, query: Query, take skipped: List<Skipped>) -> Short
   claim result.skipped == skipped
 
   counts = query.terms.map(term => @postings.counts(term))
+  unwanted_counts = query.unwanted.map(term => @postings.counts(term))
   var ranked = Ranking.new(query), unindexed = List<Unindexed>()
   for path, note in @notes {
     if note.is_current and note.indexed is some(indexed) {
       tally = Tally {
         counts: counts.map(by_version => by_version[indexed.version]),
         word_count: indexed.word_count,
+        has_unwanted: unwanted_counts.any(by_version => by_version[indexed.version] > 0),
       }
 
       prove every text: List<Word> {

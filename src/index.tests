@@ -17,9 +17,9 @@ fn Index.see(edit self, tops: [Text], files: [(NotePath, Version)]) {
   _ = @reconcile(Set.of(tops), Map.of(files, ((path, version)) => (copy path, version.stamp)))
 }
 
-// The notes that the index itself says have the phrase.
-fn Index.matches(self, phrase: Text) -> List<NotePath> {
-  query = queries.parse([phrase])
+// The notes that the index itself says match.
+fn Index.matches(self, term: Text, unwanted: [Text] = []) -> List<NotePath> {
+  query = queries.parse([term], unwanted)
   @shortlist(query, []).ranking.best_first().map(candidate => copy candidate.path)
 }
 
@@ -80,4 +80,11 @@ test "compacting frees old versions, and keeps the matches" {
   index.compact()
   expect index.postings.version_count == 2
   expect index.matches("soy milk") == ["work/a"] and index.matches("tea") == ["b"]
+}
+
+test "a note isn't proposed while it has an unwanted term" {
+  var index = two_notes()
+  expect index.matches("milk|tea", ["ink", "o*"]) == ["b"]
+  index.put("work/a", file(1, 1, "soy milk"))
+  expect index.matches("milk|tea", ["ink", "o*"]) == ["b", "work/a"]
 }
