@@ -8,6 +8,7 @@ import re
 import subprocess
 import threading
 import time
+import timeit
 from pathlib import Path
 
 PROGRAM = os.environ["PROGRAM"]
@@ -44,21 +45,31 @@ def settle():
         time.sleep(0.05)
 
 
+def starts_of(term):
+    """A regular expression that matches once at each word where the term starts."""
+    return re.compile(" (?=(?:%s) )" % term.replace("*", r"\w*"))
+
+
 def check_ranking(output, terms, texts):
     """The paths are in the order of their BM25 scores, which are worked out here from the files."""
     lengths = {path: text.count(" ") - 1 for path, text in texts.items()}
     average = sum(lengths.values()) / len(texts)
     scores = dict.fromkeys((line for line in output.splitlines() if not line.startswith(" ")), 0.0)
     for term in terms:
-        having = sum(f" {term} " in text for text in texts.values())
+        starts = starts_of(term)
+        having = sum(starts.search(text) is not None for text in texts.values())
         rarity = math.log(1 + (len(texts) - having + 0.5) / (having + 0.5))
         for path in scores:
-            count = len(re.findall(f"(?= {term} )", texts[path]))
+            count = len(starts.findall(texts[path]))
             scores[path] += rarity * count * 2.2 / (count + 1.2 * (0.25 + 0.75 * lengths[path] / average))
 
     for first, second in itertools.pairwise(scores):
         assert scores[first] > scores[second] - 1e-11, (terms, first, second)
         assert scores[first] != scores[second] or first < second, (terms, first, second)
+
+
+def read_texts(notes):
+    return {str(note.relative_to(NOTES)): f" {' '.join(note.read_text().split())} " for note in notes}
 
 
 def check_edits_and_moves(notes):
@@ -71,17 +82,37 @@ def check_edits_and_moves(notes):
         if step % 30 == 0:
             old, new = notes[at].parent, NOTES / f"shelf{step}"
             old.rename(new)
-            notes = [new / note.name if note.parent == old else note for note in notes]
+            notes[:] = [new / note.name if note.parent == old else note for note in notes]
         assert paths_in(search(f"edit number {step}")) == [str(notes[at].relative_to(NOTES))]
 
     settle()
-    texts = {str(note.relative_to(NOTES)): f" {' '.join(note.read_text().split())} " for note in notes}
+    texts = read_texts(notes)
     for terms in (["w0"], ["w1 w0"], ["w2 w0 w1", "w30"], ["edit number"]):
         output = search(*terms)
         expected = [path for path, text in texts.items() if all(f" {term} " in text for term in terms)]
         assert expected and paths_in(output) == sorted(expected), terms
         check_ranking(output, terms, texts)
         assert output == search(*terms, cache=os.path.abspath("no-cache")), terms
+
+
+def check_wide_terms(notes):
+    """Beginnings, alternatives and --not give the notes and the order that the files call for."""
+    texts = read_texts(notes)
+    for terms, unwanted in ((["w2* w1*"], []), (["w30|w30*|w0 w12*", "w77*"], ["w99*", "w1 w2*|edit"])):
+        output = search(*terms, *(f"--not={term}" for term in unwanted))
+        rules = [(starts_of(term), term in terms) for term in terms + unwanted]
+        expected = [
+            path
+            for path, text in texts.items()
+            if all(bool(starts.search(text)) == is_wanted for starts, is_wanted in rules)
+        ]
+        assert expected and paths_in(output) == sorted(expected), terms
+        check_ranking(output, terms, texts)
+
+    # More words begin with w2 and w1 here than do with s and t in English. The best of three tries
+    # counts, since other tests share the machine.
+    times = timeit.repeat(lambda: search("w2* w1*", "-n", "10"), number=1, repeat=3)
+    assert min(times) < 1, times
 
 
 def check_no_mixing():
@@ -161,6 +192,7 @@ def main():
             assert paths_in(search(f"only{n}")) == [str(notes[n].relative_to(NOTES))]
         settle()
         check_edits_and_moves(notes)
+        check_wide_terms(notes)
         check_no_mixing()
         check_growth()
         assert watcher.poll() is None
