@@ -148,6 +148,12 @@ fn Postings.places_of(self, pattern: Pattern) -> List<Place> {
 
   var found = List<Place>()
   for key, places in @places {
+    invariant every version: Int, position: Int {
+      has_place(found, version, position) == any seen, listed in @places {
+        not _rest.has(seen) and pattern.fits(seen) and has_place(listed, version, position)
+      }
+    }
+
     if pattern.accepts(key) { found.extend(places) }
   }
 

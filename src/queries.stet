@@ -212,7 +212,9 @@ fn lines_with(text: [Word], term: Term) -> Set<Size>? {
       }
     }
 
-    for phrase in term {
+    for tried, phrase in term {
+      invariant lines.size > 0 or not starts_at(text, term[..tried], start)
+
       if not is_at(text, phrase, start) { continue }
       for word in text[start..start + phrase.size] { _ = lines.add(word.line) }
     }

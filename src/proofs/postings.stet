@@ -32,6 +32,36 @@ proof fn counts_one(places: [Place], version: Int, position: Int) {
   if places.size > 0 { counts_one(places[..places.size - 1], version, position) }
 }
 
+proof fn finds_pattern(postings: Postings, pattern: Pattern, version: VersionId, text: [Word]) {
+  require postings.holds(version, text)
+
+  claim every position: Int {
+    postings.has_fit(pattern, version, position)
+      == (0 <= position < text.size and pattern.fits(text[position].key))
+  } by {
+    prove if 0 <= position < text.size { postings.has(text[position].key, version, position) }
+  }
+}
+
+proof fn finds_phrase(
+  postings: Postings,
+  phrase: Phrase,
+  version: VersionId,
+  text: [Word],
+  start: Int,
+) {
+  require postings.holds(version, text)
+
+  claim postings.has_phrase(phrase, version, start) == queries.occurs_at(text, phrase, start)
+
+  prove every offset, pattern in phrase {
+    postings.has_fit(pattern, version, start + offset)
+      == (0 <= start + offset < text.size and pattern.fits(text[start + offset].key))
+  } by {
+    finds_pattern(postings, pattern, version, text)
+  }
+}
+
 proof fn counts_occurrences(
   postings: Postings,
   starts: [Place],
@@ -48,6 +78,12 @@ proof fn counts_occurrences(
 
   prove every start: Int {
     postings.has_term(term, version, start) == queries.starts_at(text, term, start)
+  } by {
+    prove every phrase in term {
+      postings.has_phrase(phrase, version, start) == queries.occurs_at(text, phrase, start)
+    } by {
+      finds_phrase(postings, phrase, version, text, start)
+    }
   }
 
   prove every place in starts {
