@@ -260,3 +260,69 @@ pub fn Query.matching_lines(self, text: Str) -> List<Line>? {
   lines = text.lines()
   matching.keys().sorted().map(index => Line { number: index + 1, text: lines[index] })
 }
+
+// Whether `wide` is the same phrase, perhaps with a `*` after more of its words.
+spec fn has_more_stars(wide: [Pattern], narrow: [Pattern]) -> Bool {
+  wide.size == narrow.size and every at, pattern in narrow {
+    wide[at].key == pattern.key and (wide[at].is_beginning or not pattern.is_beginning)
+  }
+}
+
+// Whether `wide` is the same term, perhaps with more stars and more alternatives.
+spec fn widens(wide: [Phrase], narrow: [Phrase]) -> Bool {
+  every phrase in narrow {
+    any other in wide { has_more_stars(other, phrase) }
+  }
+}
+
+proof fn wider_term_finds_more(wide: Term, narrow: Term, text: [Word]) {
+  require widens(wide, narrow)
+
+  claim if occurs(text, narrow) { occurs(text, wide) }
+  claim every line: Size {
+    if is_on_line(text, narrow, line) { is_on_line(text, wide, line) }
+  }
+}
+
+pub proof fn widening_loses_nothing(wide: Query, narrow: Query, text: Str) {
+  require wide.unwanted == narrow.unwanted
+  require every term in narrow.terms {
+    any other in wide.terms { widens(other, term) }
+  }
+
+  require every other in wide.terms {
+    any term in narrow.terms { widens(other, term) }
+  }
+
+  claim if narrow.matching_lines(text) returns some(before)
+      and wide.matching_lines(text) returns after {
+    after is some(lines) and every line in before { lines.has(line) }
+  }
+
+  if words.split(text) returns found {
+    prove every other in wide.terms {
+      every term in narrow.terms {
+        if widens(other, term) {
+          (occurs(found, other) or not occurs(found, term)) and every line: Size {
+            if is_on_line(found, term, line) { is_on_line(found, other, line) }
+          }
+        }
+      }
+    } by {
+      wider_term_finds_more(other, term, found)
+    }
+  }
+}
+
+// A text that's left after unwanted terms are added matched without them, with the same lines.
+// `matching_lines` says that both lists are in order.
+pub proof fn unwanted_terms_change_no_line(strict: Query, plain: Query, text: Str) {
+  require strict.terms == plain.terms and plain.unwanted.is_empty()
+
+  claim if strict.matching_lines(text) returns some(kept)
+      and plain.matching_lines(text) returns all {
+    all is some(lines)
+      and (every line in lines { kept.has(line) })
+      and every line in kept { lines.has(line) }
+  }
+}

@@ -40,10 +40,17 @@ pub fn Ranking.add(edit self, path: NotePath, fingerprint: Fingerprint, take tal
       old @candidates
     }
 
+  // What scores are worked out from doesn't depend on unwanted terms, so the notes that are left
+  // keep their order.
+  claim @note_count == old @note_count + Int(tally.word_count > 0)
+  claim @word_count == old @word_count + tally.word_count
+  claim every term, count in tally.counts {
+    @notes_with_term[term] == (old @notes_with_term)[term] + Int(tally.word_count > 0 and count > 0)
+  }
+
   // Pictures and other attachments mustn't make the average note look short.
   if tally.word_count == 0 { return }
 
-  // A note with an unwanted term counts here too, so that the others keep their order.
   @note_count += 1
   @word_count += tally.word_count
   for term, count in tally.counts {
