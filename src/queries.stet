@@ -275,15 +275,6 @@ spec fn widens(wide: [Phrase], narrow: [Phrase]) -> Bool {
   }
 }
 
-proof fn wider_term_finds_more(wide: Term, narrow: Term, text: [Word]) {
-  require widens(wide, narrow)
-
-  claim if occurs(text, narrow) { occurs(text, wide) }
-  claim every line: Size {
-    if is_on_line(text, narrow, line) { is_on_line(text, wide, line) }
-  }
-}
-
 pub proof fn widening_loses_nothing(wide: Query, narrow: Query, text: Str) {
   require wide.unwanted == narrow.unwanted
   require every term in narrow.terms {
@@ -308,8 +299,6 @@ pub proof fn widening_loses_nothing(wide: Query, narrow: Query, text: Str) {
           }
         }
       }
-    } by {
-      wider_term_finds_more(other, term, found)
     }
   }
 }
