@@ -1,5 +1,6 @@
 type Letter = a | ab | b                              // With so few words, phrases often match.
 type Wanted = List<(Letter, Bool)> where it.size > 0  // The Bool is true for a beginning.
+type Alternatives = List<Wanted> where it.size <= 4
 
 fn text_of(letters: [Letter]) -> List<Word> {
   letters.map(letter => Word { key: letter.name, line: 0 })
@@ -41,7 +42,7 @@ test "a phrase doesn't run from one version into another" {
 test "counts agree with a plain search, before and after versions are dropped" (
   texts: List<(List<Letter>, Bool)>,
   phrase: Wanted,
-  others: List<Wanted>,
+  others: Alternatives,
 ) {
   var postings = Postings.new(), fresh = Postings.new(), live = Set<VersionId>()
   var expected_numbers = List<VersionId?>()
@@ -51,12 +52,17 @@ test "counts agree with a plain search, before and after versions are dropped" (
     expected_numbers.push(if is_live { fresh.add(text_of(text)) } else { none })
   }
 
-  for size in 1..=phrase.size {
-    for count in 0..=others.size {
-      term: List<Wanted> = ([phrase] + others[..count]).map(whole => copy whole.first_items(size))
-      expect postings.counts_of(term.map(part => spelled(part)).join("|"))
-        == texts.map(((text, _)) => plain_count(text, term))
-    }
+  // Each start of the phrase is tried alone. Alternatives are cut short, so that they often
+  // overlap.
+  var terms = List<List<Wanted>>()
+  for size in 1..=phrase.size { terms.push([copy phrase[..size]]) }
+  for size in 1..=3 {
+    terms.push(([phrase] + others).map(whole => copy whole.first_items(size)))
+  }
+
+  for term in terms {
+    expect postings.counts_of(term.map(part => spelled(part)).join("|"))
+      == texts.map(((text, _)) => plain_count(text, term))
   }
 
   expect postings.keep_only(live) == expected_numbers
