@@ -15,9 +15,13 @@ None.
 9. A new file that's closed within a second is never searched half written.
 10. Without `-n`, widening an ordinary term with `*` or `|` never loses a note or a line.
 11. `--not` only takes out whole notes, and leaves the others' lines and order alone.
+12. A search whose terms, wanted or not, are in no note's name answers exactly as if only texts were searched.
+13. Without `-n` or `--not`, names never lose a note or a line that the texts alone would give.
 
 ## Other rules
 - Every regular text file is a note, apart from the hidden, swap and backup names that README.md lists. So a real note called `plan.bak` is never found, and an editor that isn't on the list can have its backups shown.
+- Any note can be found by its name, so an empty tax.png can, since an empty file is text.
+- Only a name's last ending is dropped, so plan.txt.md has the word "txt". An ending with a digit or an accent isn't one, so talk.mp3 has "mp3". A note with hard links is judged under each name separately.
 - A log stays searchable while it's open and growing. That is, a note that's open for writing is searched if it's exactly as it was indexed, or if the watcher has seen it do nothing but grow since it was last whole or was created. Any other is skipped and named until it's closed. That includes a log that was already open when it was first seen, one that grew while no watcher ran, one that has hard links, and one that was moved, or closed by another program, in its first second or just as it grew.
 - A search waits up to 3 seconds in all for saves that are under way, and then skips those notes.
 - Rule 2 has two gaps, as Linux tells no more. On another user's file or a network disk, it doesn't say whether a note is open, so one counts as saved after a quiet second. And it doesn't say where a note was written. So if text is added to an open note and then overwritten, with no close in between and before the watcher has read it (usually 0.2 s, or just over a second for a new file), that counts as growth, which is the accepted price of searching logs. So does overwriting a file just after linking it into the folder and removing its other name.
@@ -35,6 +39,6 @@ None.
 - A beginning is compared with case folded and accents composed, so `stras*` finds "Straße", and `하*` doesn't find "한". A mark that Unicode can't compose with its letter counts as part of the ending, so `क*` finds "कि".
 - A `*` has to come straight after a word, with its accents and variation selectors, and not straight before a letter or a digit, in any script. So `don*'t` is a phrase, and `東*京` is an error.
 - A `--not` term that looks like an option has to be joined to it, as in `--not=-draft`.
-- A bad byte in UTF-8 separates words and is shown as U+FFFD. So does half of a surrogate pair, or an odd last byte, in UTF-16.
-- BM25 uses k1 = 1.2, b = 0.75 and a rarity of ln(1 + (N - n + 0.5) / (n + 0.5)). A term is one term however many words or alternatives it stands for, and its count is the number of positions at which a match starts. Terms with the same set of alternatives count once, but `'tea|te*'` and `te*` are two terms, though they match alike. Notes that `--not` leaves out count toward rarity and average length, and files with no words don't.
-- Paths are shown relative to the folder, and equal scores go by path. A tab is shown as a space, and other control characters as U+FFFD.
+- A bad byte in UTF-8, in a text or a name, separates words and is shown as U+FFFD. So does half of a surrogate pair, or an odd last byte, in UTF-16.
+- BM25 uses k1 = 1.2, b = 0.75 and a rarity of ln(1 + (N - n + 0.5) / (n + 0.5)). A term is one term however many words or alternatives it stands for, and its count is the number of positions at which a match starts. Terms with the same set of alternatives count once, but `'tea|te*'` and `te*` are two terms, though they match alike. Notes that `--not` leaves out count toward rarity and average length, and files whose text has no words don't. Names add nothing to a score, so it's 0 if the text has none of the terms.
+- Paths are shown relative to the folder, and notes that rank equally go by path. A tab is shown as a space, and other control characters as U+FFFD.
