@@ -807,7 +807,8 @@ test "a search doesn't ask a watcher that an earlier build started" {
     socket = io.walk("/home/ann", _ => true).first_where(entry => entry.name.contains("/sock"))
       else panic("the watcher is listening")
     (folder, _) = socket.name.cut_last('/')
-    io.Folder.open_to_edit("/home/ann").rename(socket.name, "{folder}/{each("socket", "sock.5")}")
+    old_name = each("socket", "sock.5", "sock.6")
+    io.Folder.open_to_edit("/home/ann").rename(socket.name, "{folder}/{old_name}")
     expect paths_with("tea") == "win.txt"
   })
 }
