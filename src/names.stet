@@ -1,5 +1,5 @@
-// Which files may be notes, going by their names. A path here is relative to the notes folder,
-// which is itself "".
+// Which files may be notes, going by their names, and what part of a name is searched. A path here
+// is relative to the notes folder, which is itself "".
 
 // The path of a file that may be a note. The index and the results have no other kind.
 pub type NotePath = Text where is_searched(it)
@@ -133,6 +133,35 @@ pub fn should_be_text(path: Str) -> Bool {
   lower = path.lower_ascii()
   lower.ends_with(".txt") or lower.ends_with(".md")
 }
+
+fn without_folders(path: Str) -> Str {
+  claim path.ends_with(result) and not result.has('/')
+  claim result.size == path.size or path[path.size - result.size - 1] == '/'
+
+  (_, some(name)) = path.cut_last('/') else return path
+  name
+}
+
+// Whether the name ends in a dot at `dot`, and then only letters.
+spec fn has_ending_at(name: [u8], dot: Int) -> Bool {
+  0 <= dot < name.size
+    and name[dot] == '.'
+    and every at in dot + 1..name.size { name[at] is 'a'..='z' | 'A'..='Z' }
+}
+
+fn without_ending(name: Str) -> Str {
+  claim every dot in 0..name.size {
+    if has_ending_at(name, dot) { result == name.bytes[..dot] }
+  }
+
+  claim result == name or has_ending_at(name, result.size)
+
+  (stem, some(ending)) = name.cut_last('.') else return name
+  if ending.bytes.all(byte => byte.is_letter()) { stem } else { name }
+}
+
+// The part of a note's path that's searched.
+pub fn name_of(path: Str) -> Str { without_ending(without_folders(path)) }
 
 pub fn join(folder: Str, name: Str) -> Text {
   if folder.is_empty() { name } else { "{folder}/{name}" }

@@ -59,3 +59,15 @@ test is_in {
   "a", "a/b"   => false
   "", "a"      => false
 }
+
+test name_of {
+  "work/tax-2026.md" => "tax-2026"
+  "Tax.TXT"          => "Tax"
+  "2026.01.05"       => "2026.01.05"
+  "Dr. Smith"        => "Dr. Smith"
+  "org.chart.md"     => "org.chart"
+  "talk.mp3"         => "talk.mp3"
+  "menu.café"        => "menu.café"
+  "plan.md."         => "plan.md"
+  "old/work.d/plan"  => "plan"
+}
