@@ -222,22 +222,24 @@ pub fn Index.waiting(self) -> List<NotePath> {
   @notes.filter_map((path, note) => if note.is_current { none } else { copy path })
 }
 
-// Whether the candidate's version matches, and has the tally that reading it would give.
+// Whether the candidate is a note that matches, and has the tally that reading it would give.
 spec fn is_right(candidate: Candidate, query: Query, texts: Texts) -> Bool {
   texts.get(candidate.fingerprint) is some(text)
-    and query.matches(text)
-    and query.is_tallied(text, candidate.tally)
+    and candidate.fingerprint.is_text
+    and query.matches(names.words_of(candidate.path), text)
+    and query.is_tallied(names.words_of(candidate.path), text, candidate.tally)
 }
 
 spec fn Note.is_current_as(self, fingerprint: Fingerprint) -> Bool {
   @is_current and @indexed is some(indexed) and indexed.fingerprint == fingerprint
 }
 
-spec fn Note.matches(self, query: Query, texts: Texts) -> Bool {
+spec fn Note.matches(self, path: NotePath, query: Query, texts: Texts) -> Bool {
   @is_current
     and @indexed is some(indexed)
     and texts.get(indexed.fingerprint) is some(text)
-    and query.matches(text)
+    and indexed.fingerprint.is_text
+    and query.matches(names.words_of(path), text)
 }
 
 // Ranks the current notes from the postings, and leaves the others to be read. So it does those
@@ -258,7 +260,7 @@ pub fn Index.shortlist(self, query: Query, take skipped: List<Skipped>) -> Short
   claim every texts: Texts {
     if @agrees_with(texts) {
       every path, note in @notes {
-        if note.matches(query, texts) {
+        if note.matches(path, query, texts) {
           any candidate in result.ranking.candidates { candidate.path == path }
         }
       }
@@ -282,19 +284,21 @@ pub fn Index.shortlist(self, query: Query, take skipped: List<Skipped>) -> Short
   var ranked = Ranking.new(query), unindexed = List<Unindexed>()
   for path, note in @notes {
     if note.is_current and note.indexed is some(indexed) {
+      name = names.words_of(path)
       tally = Tally {
         counts: counts.map(by_version => by_version[indexed.version]),
         word_count: indexed.word_count,
-        has_unwanted: unwanted_counts.any(by_version => by_version[indexed.version] > 0),
+        is_in_name: query.finds_each_term(name),
+        has_unwanted: query.finds_unwanted(name)
+          or unwanted_counts.any(by_version => by_version[indexed.version] > 0),
       }
 
       prove every text: List<Word> {
         if indexed.word_count == text.size and @postings.holds(indexed.version, text) {
-          query.is_tallied(text, tally)
-            and query.matches(text) == (tally.word_count > 0 and tally.is_match())
+          query.is_tallied(name, text, tally) and query.matches(name, text) == tally.is_match()
         }
       } by {
-        queries.tally_decides(query, text, tally)
+        queries.tally_decides(query, name, text, tally)
       }
 
       ranked.add(path, indexed.fingerprint, tally)
@@ -330,7 +334,7 @@ pub proof fn history_is_ignored(first: Index, second: Index, texts: Texts, query
       prove is_right(candidate, query, texts)
       prove first.current_fingerprint(candidate.path) == candidate.fingerprint
       prove second.notes.get(candidate.path) is some(note)
-        and note.matches(query, texts)
+        and note.matches(candidate.path, query, texts)
         and note.is_current_as(candidate.fingerprint)
       prove any other in theirs.ranking.candidates { other.path == candidate.path }
       if theirs.ranking.candidates.first_where(other => other.path == candidate.path)

@@ -825,7 +825,12 @@ fn check_search(terms: Str, notes: [(Str, Str)], expected: CommandResult) {
     )
     io.make_folders("notes")
     if is_waiting { get_help(help) }
-    for (name, text) in notes { io.save("notes/{name}", text) }
+    for (path, text) in notes {
+      top = io.Folder.open_to_edit("notes")
+      if path.cut_last('/') is (folder, some(_)) { top.make_folders(folder) }
+      top.save(path, text)
+    }
+
     if not is_waiting { get_help(help) }
     expect find(terms) == expected
   })
@@ -968,5 +973,86 @@ test "the help shows beginnings, alternatives and --not, with their quotes" {
     for example in ["'budg*'", "'oat milk|soy*'", "--not 'paid in full|cancel*'"] {
       expect help.contains(example)
     }
+  })
+}
+
+test "a name is searched without its ending" {
+  check_search(
+    "'md|org|05|smith'",
+    [
+      ("plan.MD", "Paint\n"),
+      ("todo.org", "Paint\n"),
+      ("2026.01.05", "Snow\n"),
+      ("Dr. Smith", "Tuesday\n"),
+      ("org.chart.md", "Boxes\n"),
+    ],
+    CommandResult { stdout: "2026.01.05\nDr. Smith\norg.chart.md\n" },
+  )
+}
+
+test "one term may be in the name and another in the text, but a phrase can't be in both" {
+  check_search(
+    "'oat milk' price",
+    [
+      ("oat_milk.md", "Brands\nPrice per litre\n"),
+      ("oat.md", "Milk price\n"),
+      ("milk.md", "Price of oat\n"),
+      ("oat-milk-brands.md", "None yet\n"),
+    ],
+    CommandResult { stdout: "oat_milk.md\n  2: Price per litre\n" },
+  )
+}
+
+test "names are compared as text is, even if no note has a word in it" {
+  check_search(
+    "'ist* café'",
+    [("İstanbul cafe\u{301}.md", ""), ("istanbul cafe.md", ""), ("ISTHMUS-CAFÉ.txt", "---\n")],
+    CommandResult { stdout: "ISTHMUS-CAFÉ.txt\nİstanbul cafe\u{301}.md\n" },
+  )
+}
+
+test "a file that isn't text isn't found by its name" {
+  check_search(
+    "tax",
+    [("tax.png", "PNG\u{0}"), ("tax-2025.md", "Paid\u{0}\n"), ("tax-2026.md", "Paid\n")],
+    CommandResult { exit_code: 2, stdout: "tax-2026.md\n", stderr: not_text("tax-2025.md") },
+  )
+}
+
+test "a note that can't be searched is skipped, whether its name is wanted or unwanted" {
+  with_notes(() => {
+    write_file("notes/a", "green tea")
+    get_help(each(Help.all))
+    file = io.open_to_write("notes/a")
+    file.write_at(0, "black")
+    for terms in ["a", "tea --not a"] {
+      expect find(terms) == CommandResult { exit_code: 2, stderr: held_open }
+    }
+
+    file.close()
+    expect find("a") == CommandResult { stdout: "a\n" }
+  })
+}
+
+test "a note that was renamed a moment ago is found by its new name only" {
+  with_notes(() => {
+    get_help(each(Help.all))
+    expect paths_with("plan") == "work/plan.md" and paths_with("shopping") == "shopping.txt"
+    move("work/plan.md", "work/draft.md")
+    for _ in 0..2 {
+      expect paths_with("draft") == "work/draft.md" and paths_with("plan") == ""
+      expect paths_with("milk --not draft") == "shopping.txt"
+      wait(5s)
+    }
+  })
+}
+
+test "a note that's renamed during a search for its name is found once" {
+  set_time_limit(120s)
+  with_notes(() => {
+    write_file("notes/work/tax.md", "")
+    get_help(each(Help.no_index, Help.watcher))
+    result = find_during("tax", () => move("work/tax.md", "tax-2026.md"))
+    expect result.exit_code == 0 and result.stdout is "work/tax.md\n" | "tax-2026.md\n"
   })
 }

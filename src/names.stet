@@ -1,5 +1,6 @@
 // Which files may be notes, going by their names, and what part of a name is searched. A path here
 // is relative to the notes folder, which is itself "".
+import ./words { Word }
 
 // The path of a file that may be a note. The index and the results have no other kind.
 pub type NotePath = Text where is_searched(it)
@@ -161,7 +162,9 @@ fn without_ending(name: Str) -> Str {
 }
 
 // The part of a note's path that's searched.
-pub fn name_of(path: Str) -> Str { without_ending(without_folders(path)) }
+fn name_of(path: Str) -> Str { without_ending(without_folders(path)) }
+
+pub fn words_of(path: Str) -> List<Word> { words.split(name_of(path)) }
 
 pub fn join(folder: Str, name: Str) -> Text {
   if folder.is_empty() { name } else { "{folder}/{name}" }

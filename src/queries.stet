@@ -1,4 +1,4 @@
-// What a query is, and how it matches one text.
+// What a query is, and how it matches one note's name and text.
 import bytes { Bytes }
 import ./words { Word }
 
@@ -8,15 +8,19 @@ pub data Pattern { key: Text, is_beginning: Bool = false }
 // Words that have to be next to each other, in this order. A single word is a phrase too.
 pub type Phrase = List<Pattern> where it.size > 0
 
-// A note has a term if it has any of these alternatives.
+// A note has a term if its name or its text has any of these alternatives.
 pub type Term = List<Phrase> where it.size > 0
 
 // A note matches if it has every one of `terms`, and none of `unwanted`.
 pub data Query { terms: List<Term>, unwanted: List<Term> = [] } where terms.size > 0
 
-// How often one note has each of a query's `terms`, how many words it has in all, and whether it
-// has an unwanted term.
-pub data Tally { counts: List<Size>, word_count: Size, has_unwanted: Bool = false }
+// What one note has of a query.
+pub data Tally {
+  counts: List<Size>,          // How often its text has each of `terms`.
+  word_count: Size,            // Of its text.
+  is_in_name: List<Bool>,      // Whether its name has each of `terms`.
+  has_unwanted: Bool = false,  // In either.
+} where is_in_name.size == counts.size
 
 // A matching line. The first line's number is 1.
 pub data Line { number: Int, text: Text }
@@ -100,16 +104,20 @@ spec fn Query.excludes(self, text: [Word]) -> Bool {
   any term in @unwanted { occurs(text, term) }
 }
 
-pub spec fn Query.matches(self, text: [Word]) -> Bool {
-  not @excludes(text) and every term in @terms { occurs(text, term) }
+pub spec fn Query.matches(self, name: [Word], text: [Word]) -> Bool {
+  not @excludes(name)
+    and not @excludes(text)
+    and every term in @terms { occurs(name, term) or occurs(text, term) }
 }
 
-// Whether `tally` is the right one for this text, however it was worked out.
-pub spec fn Query.is_tallied(self, text: [Word], tally: Tally) -> Bool {
+// Whether `tally` is the right one for this note, however it was worked out.
+pub spec fn Query.is_tallied(self, name: [Word], text: [Word], tally: Tally) -> Bool {
   tally.word_count == text.size
-    and tally.has_unwanted == @excludes(text)
+    and tally.has_unwanted == (@excludes(name) or @excludes(text))
     and tally.counts.size == @terms.size
-    and every at, term in @terms { tally.counts[at] == occurrences(text, term) }
+    and every at, term in @terms {
+      tally.counts[at] == occurrences(text, term) and tally.is_in_name[at] == occurs(name, term)
+    }
 }
 
 // Whether the phrase starts here, and has a word on the line with this index.
@@ -164,31 +172,41 @@ fn starts_of(text: [Word], term: Term) -> List<Size> {
   starts
 }
 
-fn Query.finds_unwanted(self, text: [Word]) -> Bool {
+pub fn Query.finds_unwanted(self, text: [Word]) -> Bool {
   claim result == @excludes(text)
 
   @unwanted.any(term => not starts_of(text, term).is_empty())
 }
 
-pub fn Query.tally(self, text: Str) -> Tally {
-  claim @is_tallied(words.split(text), result)
+pub fn Query.finds_each_term(self, name: [Word]) -> List<Bool> {
+  claim result.size == @terms.size
+  claim every at, term in @terms { result[at] == occurs(name, term) }
+
+  @terms.map(term => not starts_of(name, term).is_empty())
+}
+
+pub fn Query.tally(self, name: [Word], text: Str) -> Tally {
+  claim @is_tallied(name, words.split(text), result)
 
   found = words.split(text)
   Tally {
     counts: @terms.map(term => starts_of(found, term).size),
     word_count: found.size,
-    has_unwanted: @finds_unwanted(found),
+    is_in_name: @finds_each_term(name),
+    has_unwanted: @finds_unwanted(name) or @finds_unwanted(found),
   }
 }
 
-// A right tally shows whether the text matches.
-pub proof fn tally_decides(query: Query, text: [Word], tally: Tally) {
-  require query.is_tallied(text, tally)
+// A right tally shows whether the note matches.
+pub proof fn tally_decides(query: Query, name: [Word], text: [Word], tally: Tally) {
+  require query.is_tallied(name, text, tally)
 
-  claim query.matches(text) == (tally.word_count > 0 and tally.is_match())
+  claim query.matches(name, text) == tally.is_match()
 }
 
-pub fn Tally.is_match(self) -> Bool { not @has_unwanted and @counts.all(count => count > 0) }
+pub fn Tally.is_match(self) -> Bool {
+  not @has_unwanted and every at, count in @counts { count > 0 or @is_in_name[at] }
+}
 
 // Returns the index of each line that the term is on, or none if the text lacks it.
 fn lines_with(text: [Word], term: Term) -> Set<Size>? {
@@ -223,11 +241,11 @@ fn lines_with(text: [Word], term: Term) -> Set<Size>? {
   lines
 }
 
-// Returns the lines that have a word of a match on them, or none if the text doesn't match.
-pub fn Query.matching_lines(self, text: Str) -> List<Line>? {
-  // The text matches exactly when it has every wanted term itself and no unwanted one, and no line
-  // comes from anywhere else.
-  claim (result is not none) == @matches(words.split(text))
+// Returns the lines that have a word of a match on them, or none if the note doesn't match.
+pub fn Query.matching_lines(self, name: [Word], text: Str) -> List<Line>? {
+  // The note matches exactly when each wanted term is in this name or this text, and no unwanted
+  // one is in either. No line comes from anywhere but the text.
+  claim (result is not none) == @matches(name, words.split(text))
   claim if result is some(shown) {
     every line in shown { text.lines().get(line.number - 1) == line.text }
   }
@@ -241,20 +259,29 @@ pub fn Query.matching_lines(self, text: Str) -> List<Line>? {
   }
 
   claim if result is some(shown) {
-    shown.size > 0 and every at in 1..shown.size { shown[at - 1].number < shown[at].number }
+    every at in 1..shown.size { shown[at - 1].number < shown[at].number }
+  }
+
+  // A path stands alone only if its name has every term, and its text has none.
+  claim if result is some(shown) and shown.is_empty() {
+    every term in @terms { occurs(name, term) and not occurs(words.split(text), term) }
   }
 
   found = words.split(text)
-  if @finds_unwanted(found) { return none }
+  if @finds_unwanted(name) or @finds_unwanted(found) { return none }
 
   var matching = Set<Size>()
   for done, term in @terms {
-    invariant done == 0 or matching.size > 0
+    invariant matching.size > 0 or every earlier in @terms[..done] { not occurs(found, earlier) }
     invariant every index: Size {
       matching.has(index) == any earlier in @terms[..done] { is_on_line(found, earlier, index) }
     }
 
-    matching.add_all(try lines_with(found, term))
+    if lines_with(found, term) is some(indexes) {
+      matching.add_all(indexes)
+    } else if starts_of(name, term).is_empty() {
+      return none
+    }
   }
 
   lines = text.lines()
@@ -275,7 +302,7 @@ spec fn widens(wide: [Phrase], narrow: [Phrase]) -> Bool {
   }
 }
 
-pub proof fn widening_loses_nothing(wide: Query, narrow: Query, text: Str) {
+pub proof fn widening_loses_nothing(wide: Query, narrow: Query, name: [Word], text: Str) {
   require wide.unwanted == narrow.unwanted
   require every term in narrow.terms {
     any other in wide.terms { widens(other, term) }
@@ -285,8 +312,8 @@ pub proof fn widening_loses_nothing(wide: Query, narrow: Query, text: Str) {
     any term in narrow.terms { widens(other, term) }
   }
 
-  claim if narrow.matching_lines(text) returns some(before)
-      and wide.matching_lines(text) returns after {
+  claim if narrow.matching_lines(name, text) returns some(before)
+      and wide.matching_lines(name, text) returns after {
     after is some(lines) and every line in before { lines.has(line) }
   }
 
@@ -303,13 +330,13 @@ pub proof fn widening_loses_nothing(wide: Query, narrow: Query, text: Str) {
   }
 }
 
-// A text that's left after unwanted terms are added matched without them, with the same lines.
+// A note that's left after unwanted terms are added matched without them, with the same lines.
 // `matching_lines` says that both lists are in order.
-pub proof fn unwanted_terms_change_no_line(strict: Query, plain: Query, text: Str) {
+pub proof fn unwanted_terms_change_no_line(strict: Query, plain: Query, name: [Word], text: Str) {
   require strict.terms == plain.terms and plain.unwanted.is_empty()
 
-  claim if strict.matching_lines(text) returns some(kept)
-      and plain.matching_lines(text) returns all {
+  claim if strict.matching_lines(name, text) returns some(kept)
+      and plain.matching_lines(name, text) returns all {
     all is some(lines)
       and (every line in lines { kept.has(line) })
       and every line in kept { lines.has(line) }

@@ -1,9 +1,11 @@
 fn query_of(terms: Str) -> Query { parse(terms.split(',').map(term => copy term)) }
 
-fn shown(terms: Str, text: Str) -> Text {
-  lines = query_of(terms).matching_lines(text) else return "no match"
+fn shown_with_name(terms: Str, name: Str, text: Str) -> Text {
+  lines = query_of(terms).matching_lines(words.split(name), text) else return "no match"
   lines.map(line => "{line.number}:{line.text}").join("|")
 }
+
+fn shown(terms: Str, text: Str) -> Text { shown_with_name(terms, "", text) }
 
 test shown {
   "milk", "tea\r\nOat MILK\r\nmilky"         => "2:Oat MILK"
@@ -32,6 +34,19 @@ test shown {
   "milk", ""                                 => "no match"
 }
 
+test shown_with_name {
+  "tax", "Tax-2026", "Paid"               => ""
+  "tax", "tax", ""                        => ""
+  "tax", "taxi", "Paid"                   => "no match"
+  "tax", "tax", "Paid\nthe tax"           => "2:the tax"
+  "tax,paid", "tax", "Paid\nin March"     => "1:Paid"
+  "tax,paid", "tax", "tax"                => "no match"
+  "oat milk", "oat_milk", "oat\nand milk" => ""
+  "oat milk", "oat", "milk"               => "no match"
+  "oat milk", "milk", "oat"               => "no match"
+  "o* milk|soy", "oat milk", "rice\nsoy"  => "2:soy"
+}
+
 test "a term needs a word, and a repeated one counts once" {
   expect parse([]) fails :no_terms
   expect parse(["milk", "--"]) fails :no_word
@@ -39,25 +54,26 @@ test "a term needs a word, and a repeated one counts once" {
 }
 
 test "a tally counts each phrase, even where it overlaps itself" {
-  expect query_of("a a,b,c").tally("a a a b") == Tally { counts: [2, 1, 0], word_count: 4 }
+  expect query_of("a a,b,c").tally([], "a a a b")
+    == Tally { counts: [2, 1, 0], word_count: 4, is_in_name: [false, false, false] }
 }
 
 test "a position counts once, however many alternatives start there" {
-  expect query_of("tea|te*|tea pot,te*,tea|pot").tally("tea pot ten").counts == [2, 2, 2]
+  expect query_of("tea|te*|tea pot,te*,tea|pot").tally([], "tea pot ten").counts == [2, 2, 2]
 }
 
 test "an unwanted term rules a text out, wherever it is" {
   query = parse(["tea"], ["old", "paid in full|cancel*"])
   text = each("Old tea", "tea\n\nCancelled", "paid\nin full, tea")
-  expect query.matching_lines(text) is none and not query.tally(text).is_match()
-  expect query.matching_lines("older\ntea\npaid in part") == [Line { number: 2, text: "tea" }]
+  expect query.matching_lines([], text) is none and not query.tally([], text).is_match()
+  expect query.matching_lines([], "older\ntea\npaid in part") == [Line { number: 2, text: "tea" }]
 }
 
 test "any text is found by its own words, and the tally agrees" (text: Text, other: Text) {
   // In a note, * and | are only punctuation.
   query = parse([text.replace("*", " ").replace("|", " ")]) catch :no_word { return }
-  expect query.matching_lines("{other}\n{text}") is not none
-  expect query.tally(other).is_match() == (query.matching_lines(other) is not none)
+  expect query.matching_lines([], "{other}\n{text}") is not none
+  expect query.tally([], other).is_match() == (query.matching_lines([], other) is not none)
 }
 
 fn spelled(phrase: Phrase) -> Text {
@@ -126,7 +142,7 @@ test "adding a * or an alternative to a term never loses a line" (typed: Pieces,
   (term, other) = (text_from(typed), text_from(more))
   narrow = parse([term]) catch _ { return }
   text = "{other}\n{term}\n{term}{other}"
-  lines = narrow.matching_lines(text) else panic("a term finds itself")
+  lines = narrow.matching_lines([], text) else panic("a term finds itself")
 
   var wider: List<Text> = ["{term}|{other}", "{other}|{term}"]
   for at in 0..=typed.size {
@@ -140,6 +156,6 @@ test "adding a * or an alternative to a term never loses a line" (typed: Pieces,
     }
 
     wide = parse([wide_term]) catch _ { continue }
-    expect wide.matching_lines(text) is some(found) and lines.all(line => found.has(line))
+    expect wide.matching_lines([], text) is some(found) and lines.all(line => found.has(line))
   }
 }

@@ -34,7 +34,7 @@ pub fn Ranking.add(edit self, path: NotePath, fingerprint: Fingerprint, take tal
   require tally.counts.size == @notes_with_term.size
 
   claim @candidates
-    == if tally.word_count > 0 and tally.is_match() {
+    == if fingerprint.is_text and tally.is_match() {
       old @candidates + [Candidate { path, fingerprint, tally }]
     } else {
       old @candidates
@@ -49,18 +49,23 @@ pub fn Ranking.add(edit self, path: NotePath, fingerprint: Fingerprint, take tal
   }
 
   // Pictures and other attachments mustn't make the average note look short.
-  if tally.word_count == 0 { return }
-
-  @note_count += 1
-  @word_count += tally.word_count
-  for term, count in tally.counts {
-    if count > 0 { @notes_with_term[term] += 1 }
+  if tally.word_count > 0 {
+    @note_count += 1
+    @word_count += tally.word_count
+    for term, count in tally.counts {
+      if count > 0 { @notes_with_term[term] += 1 }
+    }
   }
 
-  if tally.is_match() { @candidates.push(Candidate { path, fingerprint, tally }) }
+  if fingerprint.is_text and tally.is_match() {
+    @candidates.push(Candidate { path, fingerprint, tally })
+  }
 }
 
 fn Ranking.score(self, tally: Tally) -> F64 {
+  // If no note has any words, there's no average length.
+  if tally.word_count == 0 { return 0.0 }
+
   relative_length = F64(tally.word_count) * F64(@note_count) / F64(@word_count)
   damping = saturation * (1.0 - length_weight + length_weight * relative_length)
   var score = 0.0

@@ -4,7 +4,7 @@ fn ranked(terms: [Text], notes: [(Str, Str)]) -> Text {
   query = queries.parse(terms)
   var ranking = Ranking.new(query)
   for (path, text) in notes {
-    ranking.add(path, versions.fingerprint_of(text), query.tally(text))
+    ranking.add(path, versions.fingerprint_of(text), query.tally([], text))
   }
 
   ranking.best_first().map(candidate => copy candidate.path).join(" ")
@@ -85,7 +85,7 @@ fn check_against_definition(terms: [Text], texts: [Text], unwanted: [Text] = [])
   query = queries.parse(terms, unwanted)
   var ranking = Ranking.new(query)
   for at, text in texts {
-    ranking.add(at.zero_pad(3), versions.fingerprint_of(text), query.tally(text))
+    ranking.add(at.zero_pad(3), versions.fingerprint_of(text), query.tally([], text))
   }
 
   folder = split_all(texts)

@@ -100,7 +100,10 @@ fn Attempt.read(edit self, top: io.Folder, path: NotePath, known: Known) -> Vers
 
 spec fn is_ruled_out(query: Query, path: NotePath) -> Bool {
   any Attempt.read(_, _, read_path, _) returned version {
-    read_path == path and not (version is some(whole) and query.matches(words.split(whole.text)))
+    read_path == path
+      and not (version is some(whole)
+        and whole.fingerprint.is_text
+        and query.matches(names.words_of(path), words.split(whole.text)))
   }
 }
 
@@ -116,7 +119,7 @@ fn Attempt.find_results(
   limit: Int?,
 ) -> Results {
   // Lines are only ever taken from the one version that was just read.
-  claim before Query.matching_lines(_, text) {
+  claim before Query.matching_lines(_, _, text) {
     last Attempt.read(_, _, _, _) returned some(latest) and latest.text == text
   }
 
@@ -128,10 +131,12 @@ fn Attempt.find_results(
 
   claim (old @skipped).is_prefix_of(result.skipped)
 
-  // Only a note that was read, and matches, is a hit.
+  // Only a note that was read, is text and matches is a hit, whatever its name.
   claim every hit in result.hits {
     any Attempt.read(_, _, path, _) returned some(version) {
-      path == hit.path and query.matching_lines(version.text) == hit.lines
+      path == hit.path
+        and version.fingerprint.is_text
+        and query.matching_lines(names.words_of(path), version.text) == hit.lines
     }
   }
 
@@ -151,8 +156,9 @@ fn Attempt.find_results(
   for note in shortlist.unindexed {
     version = @read(top, note.path, note.known()) else continue
     if version.stamp.identity != note.identity { @has_lost_note = true }
-    tally = query.tally(version.text)
-    proof queries.tally_decides(query, words.split(version.text), tally)
+    name = names.words_of(note.path)
+    tally = query.tally(name, version.text)
+    proof queries.tally_decides(query, name, words.split(version.text), tally)
     ranked.add(note.path, version.fingerprint, tally)
   }
 
@@ -167,7 +173,8 @@ fn Attempt.find_results(
     if hits.size == limit { break }
     version = @read(top, candidate.path, :latest(candidate.fingerprint)) else continue
     if version.fingerprint != candidate.fingerprint { @has_lost_note = true }
-    lines = query.matching_lines(version.text) else continue
+    if not version.fingerprint.is_text { continue }
+    lines = query.matching_lines(names.words_of(candidate.path), version.text) else continue
     hits.push(Hit { path: candidate.path, lines })
   }
 

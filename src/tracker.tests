@@ -225,19 +225,21 @@ fn apply(step: Step, edit model: Map<Spot, Contents>) {
   }
 }
 
-// A term, the unwanted ones, and the contents that match.
-const searches: List<(Text, List<Text>, List<Contents>)> = [
-  ("milk", [], [:oat, :soy, :reversed, :both]),
-  ("oat milk", [], [:oat, :both]),
-  ("soy", [], [:soy, :both]),
-  ("m* o*|soy", ["s* oat"], [:soy, :reversed]),
+// A term, the unwanted ones, and the names and contents that match together.
+const searches: List<(Text, List<Text>, List<Name>, List<Contents>)> = [
+  ("milk", [], Name.all, [:oat, :soy, :reversed, :both]),
+  ("oat milk", [], Name.all, [:oat, :both]),
+  ("soy", [], Name.all, [:soy, :both]),
+  ("m* o*|soy", ["s* oat"], Name.all, [:soy, :reversed]),
+  ("a|c|md|work", ["soy"], [:plain, :capitals], [:oat, :reversed, :empty]),
+  ("soy", ["b"], [:plain, :capitals], [:soy, :both]),
 ]
 
 fn Tracker.check_against(edit self, model: Map<Spot, Contents>) {
   notes = model.filter((spot, _) => spot.shelf.is_searched and spot.name.is_note)
   named = notes.filter((spot, contents) => contents is :damaged and spot.name.should_be_text)
-  for (term, unwanted, matching) in searches {
-    found = notes.filter((_, contents) => matching.has(contents))
+  for (term, unwanted, called, matching) in searches {
+    found = notes.filter((spot, contents) => called.has(spot.name) and matching.has(contents))
     results = @find(term, unwanted)
     expect results.hits.map(hit => "{hit.path}").sorted()
       == found.map((spot, _) => spot.path()).sorted()
@@ -277,7 +279,7 @@ test "searches agree with a model at any time, and with a new index in the end" 
   // The results are checked against the files, which could hide a wrong index. So compare that too.
   var fresh = start_tracker()
   fresh.settle()
-  for (term, unwanted, _) in searches {
+  for (term, unwanted, _, _) in searches {
     query = queries.parse([term], unwanted)
     expect tracker.index.waiting() == []
     expect tracker.shortlist(query).unindexed.size == tracker.find(term, unwanted).skipped.size
@@ -528,4 +530,17 @@ test "an open note doesn't pass for an empty one because it wasn't text before" 
   expect skipped_paths(tracker.find("oat")) == ["a.md"]
   file.close()
   expect tracker.paths_with("oat") == ""
+}
+
+test "a note that becomes a picture after the watcher's answer isn't found by its name" {
+  var tracker = start_tracker()
+  write("tax.png", "")
+  tracker.settle()
+  expect tracker.paths_with("tax") == "tax.png"
+
+  query = queries.parse(["tax"])
+  shortlist = tracker.shortlist(query)
+  write("tax.png", "PNG\u{0}")
+  results = search.run(io.Folder.open_to_read("notes"), query, none, () => shortlist)
+  expect results.hits == [] and results.skipped == []
 }

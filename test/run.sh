@@ -52,6 +52,8 @@ done
 
 echo espresso > "notes/$odd/c"
 expect_paths espresso 'caf�/c'
+: > "notes/${odd}latte.md"
+expect_paths 'caf latte' 'caf�latte.md'
 
 # Vim's way of saving.
 echo 'soy milk' > notes/work/.a.swp
