@@ -1056,3 +1056,50 @@ test "a note that's renamed during a search for its name is found once" {
     expect result.exit_code == 0 and result.stdout is "work/tax.md\n" | "tax-2026.md\n"
   })
 }
+
+test "--not goes by a note's name too, but not by its folder's" {
+  check_search(
+    "plan --not 'draft*'",
+    [
+      ("plan-draft.md", "The plan\n"),
+      ("Drafts.md", "A plan\n"),
+      ("plan-b.md", "Still a draft\n"),
+      ("drafts/plan.md", "Paint the door\n"),
+      ("week.md", "No plan yet\n"),
+    ],
+    CommandResult { stdout: "drafts/plan.md\nweek.md\n  1: No plan yet\n" },
+  )
+}
+
+test "notes with the term in their names come first, and are the path alone if no line has it" {
+  check_search(
+    "tax",
+    [
+      ("work/tax-2026.md", "Paid 400 in March\n"),
+      ("Tax.TXT", ""),
+      ("tax-return.md", "Forms\nSend the tax forms\n"),
+      ("diary.md", "Tax, tax, tax\n"),
+      ("tax/receipts.md", "Petrol\n"),
+      ("taxi.md", "Call at six\n"),
+    ],
+    CommandResult {
+      stdout: "tax-return.md\n  2: Send the tax forms\nTax.TXT\nwork/tax-2026.md\n"
+        + "diary.md\n  1: Tax, tax, tax\n",
+    },
+  )
+}
+
+test "more terms in a name come first, each counts once, and -n counts a path alone" {
+  check_search(
+    "tea milk TEA -n 3",
+    [
+      ("with-milk-tea.md", "Warm the pot\n"),
+      ("tea-tea.md", "milk one two\n"),
+      ("milk.md", "tea tea two\n"),
+      ("a.md", "tea milk\n"),
+    ],
+    CommandResult {
+      stdout: "with-milk-tea.md\nmilk.md\n  1: tea tea two\ntea-tea.md\n  1: milk one two\n",
+    },
+  )
+}

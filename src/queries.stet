@@ -208,6 +208,8 @@ pub fn Tally.is_match(self) -> Bool {
   not @has_unwanted and every at, count in @counts { count > 0 or @is_in_name[at] }
 }
 
+pub fn Tally.terms_in_name(self) -> Int { @is_in_name.count(is_there => is_there) }
+
 // Returns the index of each line that the term is on, or none if the text lacks it.
 fn lines_with(text: [Word], term: Term) -> Set<Size>? {
   claim (result is not none) == occurs(text, term)

@@ -1,5 +1,5 @@
-// Orders matching notes by BM25: a term counts for more if it's rare in the folder, if the note
-// repeats it, and if the note is short.
+// Orders matching notes by how many terms their names have, and then by their texts' BM25: a term
+// counts for more if it's rare in the folder, if the note repeats it, and if the note is short.
 import bytes { Bytes }
 import ./names { NotePath }
 import ./queries { Query, Tally }
@@ -83,5 +83,7 @@ pub fn Ranking.best_first(self) -> List<Candidate> {
   // No match is lost or repeated.
   claim is_permutation(result, @candidates)
 
-  @candidates.sorted_by(candidate => (-@score(candidate.tally), candidate.path[..]))
+  @candidates.sorted_by(candidate => {
+    (-candidate.tally.terms_in_name(), -@score(candidate.tally), candidate.path[..])
+  })
 }

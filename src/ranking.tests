@@ -1,4 +1,5 @@
 import ./queries
+import ./words
 
 fn ranked(terms: [Text], notes: [(Str, Str)]) -> Text {
   query = queries.parse(terms)
@@ -67,6 +68,7 @@ fn plain_score(note: [Text], terms: [Text], folder: [List<Text>]) -> F64 {
     having = F64(notes.count(other => plain_count(other, term) > 0.0))
     rarity = (1.0 + (F64(notes.size) - having + 0.5) / (having + 0.5)).ln()
     count = plain_count(note, term)
+    if count == 0.0 { continue }
     score += rarity * count * (k1 + 1.0)
       / (count + k1 * (1.0 - b + b * F64(note.size) / average_length))
   }
@@ -76,35 +78,47 @@ fn plain_score(note: [Text], terms: [Text], folder: [List<Text>]) -> F64 {
 
 const rounding = 1e-9
 
+data Expected { path: Text, in_name: Int, score: F64 }
+
 fn split_all(texts: [Text]) -> List<List<Text>> {
   texts.map(text => text.words().map(word => copy word))
 }
 
-// Each note is named by its index in `texts`.
-fn check_against_definition(terms: [Text], texts: [Text], unwanted: [Text] = []) {
+// Each note is a name and a text, and its path is its index in `notes`.
+fn check_named_notes(terms: [Text], notes: [(Text, Text)], unwanted: [Text]) {
   query = queries.parse(terms, unwanted)
   var ranking = Ranking.new(query)
-  for at, text in texts {
-    ranking.add(at.zero_pad(3), versions.fingerprint_of(text), query.tally([], text))
+  for at, (name, text) in notes {
+    ranking.add(at.zero_pad(3), versions.fingerprint_of(text), query.tally(words.split(name), text))
   }
 
-  folder = split_all(texts)
-  var expected = List<(F64, Text)>()
+  folder = split_all(notes.map(((_, text)) => copy text))
+  note_names = split_all(notes.map(((name, _)) => copy name))
+  var expected = List<Expected>()
   for at, note in folder {
-    if not terms.all(term => plain_count(note, term) > 0.0) { continue }
-    if unwanted.any(term => plain_count(note, term) > 0.0) { continue }
+    name = note_names[at]
+    if not terms.all(term => plain_count(note, term) + plain_count(name, term) > 0.0) { continue }
+    if unwanted.any(term => plain_count(note, term) + plain_count(name, term) > 0.0) { continue }
+    in_name = without_repeats(terms).count(term => plain_count(name, term) > 0.0)
     score = plain_score(note, terms, folder)
-    place = expected.find_where(((other, _)) => other < score - rounding) else expected.size
-    expected.insert(place, (score, at.zero_pad(3)))
+    place = expected.find_where(other => {
+      other.in_name < in_name or (other.in_name == in_name and other.score < score - rounding)
+    })
+
+    expected.insert(place else expected.size, Expected { path: at.zero_pad(3), in_name, score })
   }
 
   best_first = ranking.best_first()
-  expect best_first.map(candidate => "{candidate.path}") == expected.map(((_, path)) => copy path)
+  expect best_first.map(candidate => "{candidate.path}") == expected.map(note => copy note.path)
 
   // The code leaves out the factor k1 + 1, which is the same for every note.
   for at, candidate in best_first {
-    expect (ranking.score(candidate.tally) * (k1 + 1.0) - expected[at].0).abs() < rounding
+    expect (ranking.score(candidate.tally) * (k1 + 1.0) - expected[at].score).abs() < rounding
   }
+}
+
+fn check_against_definition(terms: [Text], texts: [Text], unwanted: [Text] = []) {
+  check_named_notes(terms, texts.map(text => (Text("untitled"), copy text)), unwanted)
 }
 
 test "the definition gives a score that was worked out by hand" {
@@ -151,4 +165,17 @@ test "equal scores go by path, whichever terms they come from" {
 
 test "a very long note and a word that every note has are scored as defined too" {
   check_against_definition(["x"], ["x", "x ".repeat(5000), "x" + " y".repeat(5000), "x x"])
+}
+
+type FewLetters = List<Letter> where it.size <= 3
+type NamedFolder = List<(FewLetters, Letters)> where it.size <= 20
+
+test "names decide first, and add nothing to the scores" (folder: NamedFolder) {
+  terms: List<Text> = each(["x"], ["x", "y", "z"], ["x y", "z"], ["x|z", "y", "z|x"])
+  unwanted: List<Text> = each([], ["z z"])
+  check_named_notes(terms, folder.map(((name, text)) => (text_of(name), text_of(text))), unwanted)
+}
+
+test "notes score 0 if none has any words" {
+  check_named_notes(["x"], [("x", ""), ("x y", "")], [])
 }
