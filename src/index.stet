@@ -7,6 +7,7 @@ import ./postings { Postings, VersionId }
 import ./queries { Query, Tally }
 import ./ranking { Candidate, Ranking }
 import ./search { Shortlist, Unindexed }
+import ./split_names { SplitNames }
 import ./versions { Fingerprint, Identity, Stamp, Version }
 import ./words { Word }
 
@@ -244,7 +245,12 @@ spec fn Note.matches(self, path: NotePath, query: Query, texts: Texts) -> Bool {
 
 // Ranks the current notes from the postings, and leaves the others to be read. So it does those
 // that should be text and weren't, which the search then names.
-pub fn Index.shortlist(self, query: Query, take skipped: List<Skipped>) -> Shortlist {
+pub fn Index.shortlist(
+  self,
+  query: Query,
+  take skipped: List<Skipped>,
+  split: SplitNames = SplitNames.new(),
+) -> Shortlist {
   // No waiting note is passed over.
   claim every path, note in @notes {
     note.is_current or any listed in result.unindexed { listed.path == path }
@@ -284,7 +290,7 @@ pub fn Index.shortlist(self, query: Query, take skipped: List<Skipped>) -> Short
   var ranked = Ranking.new(query), unindexed = List<Unindexed>()
   for path, note in @notes {
     if note.is_current and note.indexed is some(indexed) {
-      name = names.words_of(path)
+      name = split.get(path) else names.words_of(path)
       tally = Tally {
         counts: counts.map(by_version => by_version[indexed.version]),
         word_count: indexed.word_count,

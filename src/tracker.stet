@@ -8,6 +8,7 @@ import ./listings { Listing, Skipped }
 import ./names { NotePath }
 import ./queries { Query }
 import ./search { Shortlist }
+import ./split_names { SplitNames }
 import ./versions { Fingerprint, Known, Refusal, Stamp, Version }
 
 const max_rescans = 3
@@ -20,6 +21,7 @@ pub type Tracker {
   pub changes: Changes,
   pub index: Index,
   pub is_unsaved: Bool = false,
+  split_names: SplitNames = SplitNames.new(),
   skipped: List<Skipped> = [],
 
   // Paths whose changes inotify may not report, so every rescan looks at them: folders that
@@ -67,6 +69,11 @@ fn Tracker.rescan(edit self, top: io.Folder, tops: Set<Text>) -> Bool {
   )
 
   if @index.reconcile(tops, listing.notes) { @is_unsaved = true }
+
+  for path, _ in listing.notes { @split_names.add(path) }
+  if @split_names.size() > @index.size() {
+    @split_names.retain(path => @index.stamp(path) is not none)
+  }
 
   has_new_link = not @unreported.has_all(listing.hard_linked)
   @unreported = listing.hard_linked
@@ -202,9 +209,9 @@ fn Tracker.latest(edit self, top: io.Folder, path: NotePath) -> Fingerprint? {
 }
 
 pub fn Tracker.shortlist(edit self, query: Query) -> Shortlist {
-  claim before Index.shortlist(_, _, _) { Tracker.refresh(_) returned _ }
+  claim before Index.shortlist(_, _, _, _) { Tracker.refresh(_) returned _ }
   claim if succeeds {
-    last Index.shortlist(_, _, _) returned made
+    last Index.shortlist(_, _, _, _) returned made
       and result.ranking == made.ranking
       and result.skipped == made.skipped
       and result.unindexed.size == made.unindexed.size
@@ -213,7 +220,7 @@ pub fn Tracker.shortlist(edit self, query: Query) -> Shortlist {
 
   @refresh()
   top = io.Folder.open_to_read(@top)
-  var shortlist = @index.shortlist(query, @skipped)
+  var shortlist = @index.shortlist(query, @skipped, @split_names)
   for edit note in shortlist.unindexed {
     note.latest = @latest(top, note.path)
     note.time_left_as_new = @changes.time_left_as_new(note.path)

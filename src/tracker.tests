@@ -245,6 +245,10 @@ fn Tracker.check_against(edit self, model: Map<Spot, Contents>) {
       == found.map((spot, _) => spot.path()).sorted()
     expect skipped_paths(results).sorted() == named.map((spot, _) => spot.path()).sorted()
   }
+
+  // Each note's name is split already, and none is kept after its note has gone.
+  expect @split_names.size() == notes.size
+  expect notes.all((spot, _) => @split_names.get(spot.path()) is not none)
 }
 
 test "searches agree with a model at any time, and with a new index in the end" (steps: Steps) {
