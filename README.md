@@ -1,5 +1,5 @@
 # notesearch
-Searches a folder of text notes by word and phrase, on Linux, and finds the sentence that you saved a moment ago. A watcher keeps an index of words and their positions, and a search reads directly whatever the watcher hasn't indexed yet.
+Searches the names and texts of a folder's notes by word and phrase, on Linux, and finds the sentence that you saved a moment ago. A watcher keeps an index of words and their positions, and a search reads directly whatever the watcher hasn't indexed yet.
 
 Build it with `stet release -o out/notesearch`, and put out/ on your PATH.
 
@@ -14,10 +14,14 @@ Build it with `stet release -o out/notesearch`, and put out/ on your PATH.
     shopping.txt
       1: Eggs
       2: Oat milk
+    $ notesearch search notes shopping
+    shopping.txt
     $ notesearch status notes
     watching 1 file, 1 waiting to be indexed
 
-- **A note matches if it has every term.** A term of several words is a phrase, which may run across lines. Case and punctuation are ignored, and accents aren't. İ, I, ı and i are one letter, so `kır` finds "kir" too. The best matches come first (by BM25), and `-n 10` lists only ten.
+- **A note matches if it has every term,** in its name or its text. A term of several words is a phrase, which may run across lines. Case and punctuation are ignored, and accents aren't. İ, I, ı and i are one letter, so `kır` finds "kir" too.
+- **A name is searched without its folders or its ending,** which is a last dot with only letters from A to Z after it, in either case. So work/tax-2026.md has "tax" and "2026", and 2026.01.05 keeps all three numbers. Phrases, `*`, `|` and `--not` all apply, so `--not draft` leaves out plan-draft.md. One term may be in the name and another in the text, but a phrase never runs from one into the other. An empty note can be found by its name. A picture can't, and nor can a note that had to be skipped.
+- **A result shows the lines that match** any ordinary term, or is the path alone if there are none. Notes whose names have more of the terms come first, and then those whose texts match best (by BM25). `-n 10` lists only ten.
 - **A `*` straight after a word stands for any ending,** or none. `'budg*'` finds "budg", "budget" and "Budgeting", but not "rebudget", and `'renew* pass*'` finds "renewed passports". `'caf*'` finds "café", and `'cafe*'` doesn't. A `*` anywhere else, as in `'*ing'` or `'col*r'`, is an error.
 - **A `|` divides a term into alternatives,** and any of them will do: `'color|colour'`, or `'oat milk | soy*'`. Put quotes around a term with `*` or `|`, or the shell will act on them. In a note's own text they're punctuation.
 - **`--not TERM` leaves out each note that has that term,** as in `'invoice*' --not draft --not 'paid in full|cancel*'`. The other notes keep their lines and their order, and `-n` counts those. A search still needs an ordinary term.
@@ -28,7 +32,7 @@ Build it with `stet release -o out/notesearch`, and put out/ on your PATH.
 - **The watcher is optional.** Without one, a search checks the saved index against the folder and gives the same results, more slowly, except that it skips an open note that has grown. The index is in `$XDG_CACHE_HOME/notesearch` or `~/.cache/notesearch`, and can be deleted while no watcher runs.
 - **Left out** are symbolic links, other files that aren't text, and files and folders named `.*`, `*~` or `#*#`, or ending in .swa to .swp, .swx, .swpx, .swap, .kate-swp, .crswap, .bak, .bck, .bkp, .backup, .orig, .save, .autosave, .hup, .tmp, .vsctmp, `DEADJOE` or JetBrains' `___jb_tmp___`, `___jb_old___` and `___jb_bak___`. Those endings may be in either case, or have a number after them, as in plan.save.2.
 
-On 20,000 notes (37 MB), the first index takes a second and the watcher keeps about 80 MB. A search takes 2 ms for a rare word, and 20 ms for the ten best notes with a common one. `'s* t*' -n 10` takes about 0.1 s. Each note is read whole, and indexing it briefly takes about 15 times its size in memory, or about 40 if it keeps changing.
+On 20,000 notes (37 MB), the first index takes a second and the watcher keeps about 95 MB. A search takes about 5 ms for a rare word, and 30 ms for the ten best notes with a common one. If every name has 80 words, that becomes 220 MB, 30 ms and 80 ms. `'s* t*' -n 10` takes about 0.1 s. Each note is read whole, and indexing it briefly takes about 15 times its size in memory, or about 40 if it keeps changing.
 
 ## How it stays current
 Before it answers, the watcher puts a marker in its inotify queue and reads up to it, so it knows of every earlier save (src/changes.stet). It lists the paths that changed, and recognizes moved files by their inodes (src/index.stet). A restart does the same for the whole folder. The index only proposes notes: each result is matched again, and gets its lines, from one read of the file (src/search.stet), which is refused if a save may be under way (src/versions.stet).

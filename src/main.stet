@@ -16,7 +16,8 @@ import ./watcher
 type Command =
   // keep the folder's index up to date, until stopped
   | watch(folder: cli.File)
-  // list the notes that have every term, best first. A term of several words is a phrase.
+  // list the notes that have every term, in their name or their text, best first.
+  // A term of several words is a phrase.
   // 'budg*' takes any ending, 'oat milk|soy*' takes either alternative, and
   // --not 'paid in full|cancel*' leaves notes out
   | search(folder: cli.File, terms: Terms, SearchOptions)

@@ -1103,3 +1103,9 @@ test "more terms in a name come first, each counts once, and -n counts a path al
     },
   )
 }
+
+test "the help says that names are searched" {
+  with_notes(() => {
+    expect run_command(each("--help", "search --help")).stdout.contains("in their name")
+  })
+}
