@@ -323,9 +323,11 @@ pub proof fn widening_loses_nothing(wide: Query, narrow: Query, name: [Word], te
     prove every other in wide.terms {
       every term in narrow.terms {
         if widens(other, term) {
-          (occurs(found, other) or not occurs(found, term)) and every line: Size {
-            if is_on_line(found, term, line) { is_on_line(found, other, line) }
-          }
+          (occurs(name, other) or not occurs(name, term))
+            and (occurs(found, other) or not occurs(found, term))
+            and every line: Size {
+              if is_on_line(found, term, line) { is_on_line(found, other, line) }
+            }
         }
       }
     }
@@ -342,5 +344,27 @@ pub proof fn unwanted_terms_change_no_line(strict: Query, plain: Query, name: [W
     all is some(lines)
       and (every line in lines { kept.has(line) })
       and every line in kept { lines.has(line) }
+  }
+}
+
+// A name with none of the terms changes neither whether a note matches nor what it's ranked by.
+// `names_lose_nothing` says that its lines are the same.
+pub proof fn other_names_change_nothing(query: Query, name: [Word], text: [Word], tally: Tally) {
+  require not query.excludes(name) and every term in query.terms { not occurs(name, term) }
+
+  claim query.matches(name, text)
+    == (not query.excludes(text) and every term in query.terms { occurs(text, term) })
+  claim query.is_tallied(name, text, tally) == query.is_tallied([], text, tally)
+}
+
+// A text that matches by itself has the same lines under any name that has no unwanted term.
+pub proof fn names_lose_nothing(query: Query, name: [Word], text: Str) {
+  require not query.excludes(name)
+
+  claim if query.matching_lines([], text) returns some(before)
+      and query.matching_lines(name, text) returns after {
+    after is some(lines)
+      and (every line in before { lines.has(line) })
+      and every line in lines { before.has(line) }
   }
 }

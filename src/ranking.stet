@@ -40,8 +40,8 @@ pub fn Ranking.add(edit self, path: NotePath, fingerprint: Fingerprint, take tal
       old @candidates
     }
 
-  // What scores are worked out from doesn't depend on unwanted terms, so the notes that are left
-  // keep their order.
+  // What scores are worked out from doesn't depend on names. Nor does it on unwanted terms, so the
+  // notes that are left keep their order.
   claim @note_count == old @note_count + Int(tally.word_count > 0)
   claim @word_count == old @word_count + tally.word_count
   claim every term, count in tally.counts {
@@ -83,7 +83,12 @@ pub fn Ranking.best_first(self) -> List<Candidate> {
   // No match is lost or repeated.
   claim is_permutation(result, @candidates)
 
-  @candidates.sorted_by(candidate => {
-    (-candidate.tally.terms_in_name(), -@score(candidate.tally), candidate.path[..])
-  })
+  // No score puts a note ahead of one whose name has more of the terms.
+  claim every at in 1..result.size {
+    result[at - 1].tally.terms_in_name() >= result[at].tally.terms_in_name()
+  }
+
+  var best = @candidates.sorted_by(candidate => (-@score(candidate.tally), candidate.path[..]))
+  best.sort_by_int(candidate => -candidate.tally.terms_in_name())  // Equals keep their order.
+  best
 }
