@@ -40,21 +40,28 @@ Before it answers, the watcher puts a marker in its inotify queue and reads up t
 A note that's open for writing is only read as far as a version that's known to be whole. The watcher can move that point on as a log grows, for as long as its events show that nobody has closed the note (a *baseline*, in src/changes.stet). NOTES.md says what that can't detect. In a new file's first second the watcher vouches for none of it, so a search waits, and asks again if the file stays open.
 
 ## What's proved, and what's tested
-The proofs are about calls that return. They take a file's text to be whatever src/encodings.stet makes of it, and its words to be whatever src/words.stet splits that into. Both are only tested, as is parsing a term into its alternatives, words and stars. So is everything that Linux has to do, and the way from one proved part to the next, such as the socket, the saved file and printing.
+The proofs cover separate steps of indexing and searching, and not a whole search from the disk to the screen. They say that a step's answer is right, but not that it can't crash or run out of memory. Every rule below also relies on these, which are only tested:
+
+- Telling text from other files, decoding it, and splitting it into words and lines.
+- Turning what you type into terms.
+- What Linux reports about files.
+- Passing one step's answer to the next, which includes asking the watcher, saving the index and printing the results.
+
+A *waiting* note is one that's known to be new or changed, and hasn't been indexed since. NOTES.md lists the accepted exceptions to the rules, and REVIEWS.md the bugs that a review found.
 
 | Rule | Proved | Only tested |
 |-|-|-|
-| A fresh save is found | The watcher makes its list only after it has caught up on events, and the list has every waiting note. Recording an event about a note in a watched folder marks its path, and a note that's listed waits if it has a new size or time, or was open when it was indexed. A search reads every waiting note. Without `-n`, a waiting or proposed note is a result unless a read of it failed, lacked a term or had a `--not` term. The rule for reading accepts all of a note that's known to be closed, unless it changed in the last tick of the disk's clock | That the marker comes after every earlier event, that marked paths are listed again, that listings are complete, that a note which is moved during a search is found, and that a growing log is found |
-| Versions aren't mixed | A result's lines all come from one read, and each ordinary term is in that read's text or in the name, and no `--not` term is in either. From a note that Linux says is open for writing, a search takes only contents with the hash of a version that it was told is whole. The watcher takes more only after a baseline that's intact, and that's still there once it has caught up on events. Any event about the note but a write or a change of metadata ends its baseline. In the index, a phrase never goes on in another version | That only whole versions become baselines or are passed to a search, that Linux's answer is taken at the right time and is about the file that's read, that moved folders and hard links end baselines, and noticing a change during the read. These are tried with races, random writers and real files. NOTES.md has this rule's two gaps |
-| A new file isn't searched half written | A read that's told that a file is new fails unless Linux has said that it's closed | Which files are new, and for how long, that a search waits for them, and that they then become logs. Tried in simulation at each step of a search, and with real files. NOTES.md has a gap, with no watcher on a disk that keeps no birth times |
-| No swap or backup files | A path is refused exactly if one of its names is in the list above. A .txt or .md name that isn't hidden is accepted. That each result's path passes is checked at run time | That the list has the names that editors use |
-| Settled results equal a new index's | Edits, moves, removals and compacting leave each note in the index exactly the words of its own version. The index proposes exactly the indexed notes that match, with the counts that reading them would give. So two indexes that are current for the same versions propose the same notes with the same counts. This supposes that versions with the same SHA-256 have the same words | That the index comes to have the versions that are on the disk, and survives being saved. Against a model, with random edits, moves and restarts. With kills, power cuts and disk faults in simulation. With real inotify, including an overflow, and on 20,000 notes |
-| A move changes only the path | Updating paths touches no word or position, and a file keeps its entries if its old and new paths are listed together. Indexing a note whose contents haven't changed touches none either | That a move has both paths listed together |
-| A skipped note is named | The results name every note that the search's last attempt failed to read, and all that its list says were skipped. A .txt or .md file that the index says isn't text is read again by every search, and the read fails if it finds the same. There are as many messages as skipped notes, and if there are any, it exits with 2 | That a listing reports what it can't look at, which files are text, which names end in .txt or .md, and the messages' words. Tried on damaged, unreadable, half-written, ever-changing and ever-moving notes |
-| Notes are never changed | Nothing. The program may write only in its cache folder, which is checked at run time | That no command changes a note or its times |
-| The matching lines are shown | They're exactly the lines that have a word of a match of an ordinary term, by any of its alternatives, each once and in order. There are none only if the name has every term and the text has none | Which line each word is on |
-| Names are searched | A name is its path without the folders and the ending. A note matches exactly if each ordinary term is whole in its name or whole in its text, and no `--not` term is. A result was read and is text, whatever its name. The words that the watcher keeps for a path are that name's | That a renamed note is found by its new name at once, and that a rare word takes under 0.1 s on 20,000 long names |
-| Names lose nothing | A text that matches by itself has the same lines under any name with no `--not` term. A name with none of the terms changes neither whether a note matches nor its counts. Only texts add to rarity and average length | That the scores and the order then stay the same |
-| Widening loses nothing | A note that matches still does, with all of its lines, when ordinary terms get more stars or alternatives | That typing a `*` or a `\|` gives such a term, on text with accents and other scripts |
-| `--not` only takes out whole notes | A note that has the ordinary terms is left out exactly if it has a `--not` term, and otherwise has the same lines. A note adds the same to the counts behind rarity and average length whether or not it's left out | That the scores and the order then stay the same |
-| The best come first | Sorting loses and repeats no match, and goes first by the number of terms in each name | Adding up that number. The scores and their order, against BM25's definition, on generated folders and on 20,000 notes. That `-n` keeps the best ones |
+| A fresh save is found | The watcher reads Linux's reports of changes before it answers, and records each one about a note. When a note is checked, a new size or time makes it wait, and so does having been open when it was indexed. A search reads every waiting note. Without `-n`, a note that it reads and finds to match is a result. A closed note is accepted whole, unless it changed an instant ago | That every change is noticed and its note checked, even while notes are being moved, and that a growing log is found |
+| Versions aren't mixed | A result's terms and lines are all judged on one read of the note. If Linux says that the note is open for writing, a search takes only a version that's on record as whole. The watcher accepts text added to such a version only if it has had no report that the note was closed or replaced. In the index, a phrase never runs into another version | That the versions on record really were whole, even after a folder is moved or a hard link is made. Noticing a write or a replacement during the read |
+| A new file isn't searched half written | A file that the watcher says is new isn't read until Linux says that it's closed | Which files are new and for how long, with or without a watcher. That a search waits for them, and then treats them as logs |
+| No swap or backup files | A path is left out exactly if the file or one of its folders has a name in the "Left out" list above. No name ending in .txt or .md is on that list, unless it's hidden. Each result's path is also checked as the program runs | That the list has the names that editors use |
+| Settled results equal a new index's | After any edits, moves and removals, the index has exactly the words of each note as it was last indexed. Two indexes that are up to date with the same notes give the same matches, with the same count of each term. This assumes that different texts have different SHA-256 hashes | That the index catches up with what's on the disk, even after a restart, a kill, a power cut or a disk fault |
+| A move changes only the path | Changing a path touches no indexed word. A moved note keeps its words if its old and new paths are checked together. A note whose contents are unchanged isn't indexed again | That both paths of a move are checked together |
+| A skipped note is named | Each note that a search finally fails to read is on its list of skipped notes, along with any place that was reported as unreadable. So is a .txt or .md file that was found not to be text. If the list isn't empty, the search exits with 2 | That every unreadable folder is reported, which names end in .txt or .md, and what the messages say |
+| Notes are never changed | Nothing, but it's checked as the program runs that it writes only in its cache folder | That no command changes a note or its times |
+| The matching lines are shown | A result shows exactly the lines that have a word of a match, each once and in order. It's the path alone only if the name has every term and the text has none | Which line each word is on |
+| Names are searched | A note matches exactly if each ordinary term is in its name or its text, and no `--not` term is in either. A phrase never runs from one into the other. The index and a direct read use the same name. A result was read and is text, whatever its name | That the name that's searched is the file's own, without its folders or its ending: each cut is proved, but not that a search makes both. That a renamed note is found by its new name at once. That a rare word takes under 0.1 s on 20,000 notes |
+| Names lose nothing | A note whose text matches has the same lines under any name that has no `--not` term. A name with none of the terms doesn't change whether a note matches | That names don't change scores |
+| Widening loses nothing | A note that matches still does, with all of its lines, when an ordinary term gains a `*` or an alternative | That typing a `*` or a `\|` only widens the term, in any script |
+| `--not` only takes out whole notes | A note that has the ordinary terms is left out exactly if it has a `--not` term. The others keep their lines | That they keep their scores and their order |
+| The best come first | Sorting loses and repeats no match, and puts notes whose names have more of the terms first | Counting those terms, the BM25 scores and their order, that results are shown in the sorted order, and that `-n` keeps the best ones |
