@@ -55,3 +55,63 @@ Unwanted results and costs:
 - 20,000 notes, in 1, 200 and 20,000 folders. A rare word took about 5 ms. It took up to 1.5 s while every note was being renamed, and 0.04 to 0.2 s once every note had a hard link, as after a backup by `cp -al`.
 
 Not tried: notes that the user may not read, another user's files, network disks, disks with no birth times, and running out of inotify watches.
+
+## 2027-01-07, a second review, of 3b26430
+Five more bugs. The code is the same as above, so those three still stand. This review looked where that one didn't.
+
+### Bugs, worst first
+**1. If a folder becomes a link to another while the watcher is listing, edits in that other folder are missed for a minute, with no warning.** With 20,000 notes in notes/work:
+
+    $ mkdir notes/diary notes/journal; echo Monday > notes/journal/a.md
+    $ notesearch watch notes &
+    $ sleep 0.03; rmdir notes/diary; ln -s journal notes/diary
+    $ sleep 3; echo dentist >> notes/journal/a.md
+    $ notesearch search notes dentist
+
+- Right: journal/a.md, by rules 1 and 4. The link is left out, and journal is an ordinary folder that was never moved.
+- Seen: nothing, with exit code 1, in 10 tries of 10. In another run a new note in journal was missed too, `status` said "0 waiting", and the miss lasted 59 seconds.
+- The link has to be made at the wrong moment, which here was 10 to 50 ms after the start. Random moves and links under a watcher that was already running also lost notes once.
+
+**2. A save that sets the file's size first isn't waited for, and can hide the note with no warning.** Let plan.org hold "dentist Monday", and be over a second old. Search for `dentist` during the pause in this save:
+
+    with open("notes/plan.org", "wb", 0) as file:
+        file.truncate(15); time.sleep(0.3); file.write(b"dentist Friday\n")
+
+- Right: a short wait, and then "dentist Friday", as happens without the `truncate`. A search waits up to 3 seconds for a save, and rule 6 says that a note which couldn't be searched is named. README.md allows a silent miss only if a save takes over a second, or the name is gone.
+- Seen: nothing, at once, with exit code 1, with and without a watcher. As plan.md, it was skipped at once with "it isn't text".
+
+**3. On tmpfs, an edit through a mapping stays unfound if no watcher was running.** Let a watcher index a.md, which says "green tea", and stop it. Then run this, and search for `black`:
+
+    with open("notes/a.md", "r+b") as file, mmap.mmap(file.fileno(), 0) as text:
+        at = text.find(b"green"); text[at:at + 5] = b"black"
+
+- Right: a.md, as with the cache deleted. Rule 4 holds "even if the watcher was stopped", and the mapping didn't stay open.
+- Seen: nothing, with exit code 1, both with no watcher and 65 seconds after starting one, whose `status` said "0 waiting". It was found on ext4, and on tmpfs if a watcher ran during the edit.
+
+**4. A note that was made with O_TMPFILE loses its later text for up to a minute, with no warning.** Under a watcher, open such a file in the folder, write "Monday", and give it the name a.md by `linkat`. Two seconds later, write "dentist" and close it.
+
+- Right: `dentist` finds a.md at once, by rule 1. It's closed, has one name, and is none of the cases for which NOTES.md allows a minute.
+- Seen: nothing, with exit code 1, for 58 seconds, while `status` said "0 waiting".
+
+**5. A search that can't write its results, as on a full disk, exits with 101.** README.md says 2 after an error. It does print a message.
+
+### For the owner to decide
+README.md or NOTES.md allows each of these, or says nothing. I saw them all.
+
+- **Ordinary ways of starting a log leave it unsearchable until it's closed,** though a watcher was running all along: `mkdir run; prog > run/log.txt`, `echo start > log.txt; prog >> log.txt`, and `prog > log.txt` over an earlier log. With a line every half second, a search waited 3 seconds and exited with 2, and a search for another note's word was held up too.
+- **Another user's half-overwritten note is shown mixed** once its writer has paused for a second: `delta bravo` matched a line from each version. A search just after any save of such a note takes a second.
+- **More words aren't found as they're typed.** `error` misses the word in a log with color codes, `iphone` misses Korean "iPhone을", `п'ять` misses "пʼять", and `میخواهم` misses the same word with its usual zero-width non-joiner.
+- **A picture or a folder that the user may not read makes a search exit with 2.** The watcher exits if the notes folder itself can't be read for a moment.
+- **A write lease on one note held a search up for 45 seconds,** when its holder didn't let go. File servers take such leases.
+- **A 10 MB log that gains a line a second** cost the watcher a quarter of a core, and slowed a rare word elsewhere from 5 ms to as much as 0.18 s.
+- **A term with 1,000 alternatives took 15 seconds** on 20,000 notes with a watcher. One with 100 took 0.7 s.
+- **With neither HOME nor XDG_CACHE_HOME set, a search is refused,** though it needs no index.
+
+### Tried, with nothing else wrong
+- Notes and folders that lose and regain each kind of permission, and another user's notes, with and without a watcher. For these, the program ran without root's power to override permissions.
+- About 11,000 searches against the folder's real contents, after bursts of moves, swaps and removals among nested files, folders and hidden folders, while two other callers kept the watcher listing. For 3,000, a tracer refused some inotify watches as if they had run out. For 6,000 there were symbolic links too, and two answers in a row differed, which led to bug 1.
+- A folder moved and linked back during the first indexing, a watcher inside another's folder with the cache inside both, 13 ways of writing the folder's path, and paths around 4,096 bytes.
+- A growing log during `sed -i`, `chmod -R`, `touch` and `git checkout` of 20,000 notes. Also 400 searches at once, kills as the watcher was stopping, and times from before 1970 to the largest.
+- About 5,000 pairs of a character and its other case or its decomposed form.
+
+Not tried: network disks, and disks with no birth times or a coarse clock.
