@@ -1109,3 +1109,68 @@ test "the help says that names are searched" {
     expect run_command(each("--help", "search --help")).stdout.contains("in their name")
   })
 }
+
+test "a listed ending with a number straight after it is a backup" {
+  backups: List<Str> = ["plan.md.bak1", "plan.TMP12", "plan.md.save.2", "work.orig2/a.md"]
+  notes: List<Str> = ["bak1", "plan.bak1.md", "plan.bak1a", "plan.md", "plan.md.old"]
+  check_dentist(backups, notes)
+}
+
+// Every file says "dentist", and only `notes` are found.
+fn check_dentist(backups: [Str], notes: [Str]) {
+  check_search("dentist", (backups + notes).map(path => (path, "dentist\n"[..])), CommandResult {
+    stdout: notes.map(path => "{path}\n  1: dentist\n").join(""),
+  })
+}
+
+test "Logseq's old copies are backups" {
+  backups: List<Str> = [
+    "logseq/bak/pages/plan/2027-01-07.Desktop.md",
+    "logseq/version-files/base/pages/plan.md",
+    "work/logseq/bak/plan.md",
+  ]
+  notes: List<Str> = [
+    "bak/plan.md",
+    "logseq/bak.md",
+    "logseq/bakery/plan.md",
+    "logseq/pages/bak/plan.md",
+    "my-logseq/bak/plan.md",
+    "pages/plan.md",
+  ]
+  check_dentist(backups, notes)
+}
+
+test "a backup isn't found by its name, or named as skipped" {
+  check_search(
+    "tax",
+    [
+      ("tax.md.bak1", "Paid\n"),
+      ("logseq/bak/tax.md", "Paid\n"),
+      ("logseq/version-files/crash.md", "tax\u{0}\n"),
+      ("plan.md", "Paint the door\n"),
+    ],
+    CommandResult { exit_code: 1 },
+  )
+}
+
+test "backups don't count toward rarity" {
+  check_search(
+    "tea milk",
+    [
+      ("a.md", "tea tea milk\n"),
+      ("b.md", "tea milk milk\n"),
+      ("logseq/bak/c.md", "tea\n"),
+      ("c.md.bak1", "tea\n"),
+    ],
+    CommandResult { stdout: "a.md\n  1: tea tea milk\nb.md\n  1: tea milk milk\n" },
+  )
+}
+
+test "only the path below the searched folder can make a backup" {
+  with_notes(() => {
+    write_file("notes/logseq/bak/plan.md", "dentist\n")
+    write_file("notes/logseq/logseq/bak/plan.md", "dentist\n")
+    expect run_command("search notes/logseq dentist")
+      == CommandResult { stdout: "bak/plan.md\n  1: dentist\n" }
+  })
+}
