@@ -36,11 +36,11 @@ spec fn has_listed_ending(name: [u8]) -> Bool {
     or name.ends_with("___jb_bak___")
 }
 
-// Whether the name ends in a dot at `dot`, and then a number.
-spec fn is_numbered_at(name: [u8], dot: Int) -> Bool {
-  0 <= dot < name.size - 1
-    and name[dot] == '.'
-    and every at in dot + 1..name.size { '0' <= name[at] <= '9' }
+// Whether all of the name from `start` on is a number, with or without a dot before it.
+spec fn is_numbered_at(name: [u8], start: Int) -> Bool {
+  0 <= start < name.size
+    and ('0' <= name[start] <= '9' or (name[start] == '.' and start < name.size - 1))
+    and every at in start + 1..name.size { '0' <= name[at] <= '9' }
 }
 
 // The names that README.md says are left out.
@@ -50,9 +50,18 @@ spec fn is_listed(name: [u8]) -> Bool {
     or name.ends_with("~")
     or (name.starts_with("#") and name.ends_with("#"))
     or has_listed_ending(name.lower_ascii())
-    or any dot in 0..name.size {
-      is_numbered_at(name, dot) and has_listed_ending(name[..dot].lower_ascii())
+    or any start in 0..name.size {
+      is_numbered_at(name, start) and has_listed_ending(name[..start].lower_ascii())
     }
+}
+
+// The places where README.md says that Logseq keeps its old copies.
+spec fn is_in_logseq_backups(path: [u8]) -> Bool {
+  parts = path.parts('/')
+  any at in 1..parts.size {
+    parts[at - 1] == "logseq".bytes
+      and (parts[at] == "bak".bytes or parts[at] == "version-files".bytes)
+  }
 }
 
 // Vim counts down from .swp to .swa, and tries a folder out with .swx and .swpx.
@@ -111,7 +120,8 @@ proof fn hidden_part(path: [u8]) {
 
 // A folder that's left out takes everything below it along.
 pub fn is_searched(path: Str) -> Bool {
-  claim result == every name in path.split('/') { not is_listed(name) }
+  claim result
+    == (not is_in_logseq_backups(path) and every name in path.split('/') { not is_listed(name) })
   claim if result {
     not path.ends_with("~") and not path.starts_with(".") and not path.contains("/.")
   }
