@@ -20,6 +20,7 @@ None.
 
 ## Other rules
 - Every regular text file is a note, apart from the hidden, swap and backup names that README.md lists. So a real note called `plan.bak` is never found, and an editor that isn't on the list can have its backups shown.
+- A backup's ending takes one number, with or without a dot, so plan.bak1.2 is a note. So is `plan~1`, since `~` isn't one of the endings.
 - Any note can be found by its name, so an empty tax.png can, since an empty file is text.
 - Only a name's last ending is dropped, so plan.txt.md has the word "txt". An ending with a digit or an accent isn't one, so talk.mp3 has "mp3". A note with hard links is judged under each name separately.
 - A log stays searchable while it's open and growing. That is, a note that's open for writing is searched if it's exactly as it was indexed, or if the watcher has seen it do nothing but grow since it was last whole or was created. Any other is skipped and named until it's closed. That includes a log that was already open when it was first seen, one that grew while no watcher ran, one that has hard links, and one that was moved, or closed by another program, in its first second or just as it grew.

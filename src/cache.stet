@@ -15,7 +15,7 @@ const word_rules = "{rules_number}, Unicode {unicode.version}"
 
 // A watcher also has to agree on what requests and answers mean. Raise this when they change, which
 // leaves the saved index in use. Both numbers only rise, so their sum never names an old socket.
-const protocol_number = 2
+const protocol_number = 3
 const socket_number = rules_number + protocol_number
 
 data Saved { word_rules: Text, index: Index }

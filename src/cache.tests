@@ -60,3 +60,12 @@ test "an index with other rules for words isn't used" {
   io.save(cache.index_file(), encode(Saved { word_rules: earlier_rules, index: notes }))
   expect cache.load() == Index.new() and Log.lines == []
 }
+
+// An earlier build saved this, for a folder with "milk" in a, a.bak1 and logseq/bak/a.
+const index_with_backups: [u8] = embed "golden/index-with-backups"
+
+test "an index from before some backups were left out still opens, without them" {
+  saved = decode(index_with_backups) else panic("it isn't damaged")
+  expect saved.index.size() == 1
+  expect saved.index.current_fingerprint("a") == versions.fingerprint_of("oat milk\n")
+}

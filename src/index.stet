@@ -34,7 +34,30 @@ pub type Index { notes: Map<NotePath, Note> = Map(), postings: Postings = Postin
     }
   }
 
-pub Index is Bytes
+pub Index is Bytes {
+  version = 2
+
+  fn upgrade(take old: IndexV1) -> Index {
+    var notes = Map<NotePath, Note>()
+    for path, note in old.notes {
+      if NotePath.of(path) is some(searched) { notes[searched] = note }
+    }
+
+    Index { notes, postings: take old.postings }
+  }
+}
+
+// An index that was saved when fewer names were left out, so it may have backups in it.
+type IndexV1 { notes: Map<Text, Note> = Map(), postings: Postings = Postings.new() }
+  claim every _, note in @notes {
+    if note.indexed is some(indexed) {
+      indexed.version < @postings.version_count
+    } else {
+      not note.is_current
+    }
+  }
+
+pub IndexV1 is Bytes
 
 // The words of each version that there has ever been. Only claims have such a thing.
 type Texts = Map<Fingerprint, List<Word>>

@@ -807,7 +807,7 @@ test "a search doesn't ask a watcher that an earlier build started" {
     socket = io.walk("/home/ann", _ => true).first_where(entry => entry.name.contains("/sock"))
       else panic("the watcher is listening")
     (folder, _) = socket.name.cut_last('/')
-    old_name = each("socket", "sock.5", "sock.6")
+    old_name = each("socket", "sock.5", "sock.6", "sock.7")
     io.Folder.open_to_edit("/home/ann").rename(socket.name, "{folder}/{old_name}")
     expect paths_with("tea") == "win.txt"
   })

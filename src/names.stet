@@ -82,20 +82,20 @@ fn has_backup_ending(lower: Str) -> Bool {
   is_vim_swap(lower) or backup_endings.any(ending => lower.ends_with(ending))
 }
 
-// Nano and some others number their copies, as in plan.txt.save.2.
+const digits = ascii_set("0123456789")
+
+// Nano and some others number their copies, as in plan.txt.save.2 or plan.md.bak1.
 fn without_copy_number(name: Str) -> Str {
-  claim every dot in 0..name.size {
-    if is_numbered_at(name, dot) { result == name.bytes[..dot] }
+  claim every start in 1..name.size {
+    if is_numbered_at(name, start) and name[start - 1] is not '0'..='9' | '.' {
+      result == name.bytes[..start]
+    }
   }
 
   claim result == name or is_numbered_at(name, result.size)
 
-  (stem, some(extension)) = name.cut_last('.') else return name
-  if not extension.is_empty() and extension.bytes.all(byte => byte.is_digit()) {
-    stem
-  } else {
-    name
-  }
+  stem = name.trim_end_chars(digits)
+  if stem.size == name.size { name } else { stem.trim_suffix(".") }
 }
 
 // Hidden names cover most editors' working files, and folders such as .git and .trash.
@@ -110,6 +110,18 @@ fn is_left_out(name: Str) -> Bool {
   if name.starts_with("#") and name.ends_with("#") { return true }
 
   has_backup_ending(without_copy_number(name).lower_ascii())
+}
+
+fn has_logseq_backup(path: Str) -> Bool {
+  claim result == is_in_logseq_backups(path)
+
+  var is_in_logseq = false
+  for name in path.split('/') {
+    if is_in_logseq and name is "bak" | "version-files" { return true }
+    is_in_logseq = name == "logseq"
+  }
+
+  false
 }
 
 proof fn hidden_part(path: [u8]) {
@@ -128,7 +140,7 @@ pub fn is_searched(path: Str) -> Bool {
 
   // Without this, the proof takes a long search.
   proof hidden_part(path)
-  path.split('/').all(name => not is_left_out(name))
+  path.split('/').all(name => not is_left_out(name)) and not has_logseq_backup(path)
 }
 
 // Whatever the list says, no .txt or .md file is lost unless it's hidden.

@@ -13,6 +13,11 @@ test "editors' files are left out, in any folder, and so is all that's below suc
     "PLAN.BAK",
     "plan.txt.save",
     "plan.txt.save.12",
+    "plan.txt.bak1",
+    "plan.SWP007",
+    "DEADJOE2",
+    "logseq/bak",
+    "logseq/version-files",
     "plan.txt.tmp",
     "plan.txt.orig",
     "plan.txt___jb_tmp___",
@@ -41,6 +46,11 @@ test "names that only resemble them are notes" {
       "plan.swift",
       "plan.bak.txt",
       "plan.bak.",
+      "plan.bak..1",
+      "plan.bak1.2",
+      "plan~1",
+      "Logseq/bak/plan.md",
+      "logseq/BAK/plan.md",
       "2027.01.06",
       "swp",
       "a b/é.md",
