@@ -1174,3 +1174,15 @@ test "only the path below the searched folder can make a backup" {
       == CommandResult { stdout: "bak/plan.md\n  1: dentist\n" }
   })
 }
+
+test "each CR ends a line in an old Mac note" {
+  check_search("'oat milk' tea", [("mac.txt", "Eggs\rOat\rmilk\r\rTea\r")], CommandResult {
+    stdout: "mac.txt\n  2: Oat\n  3: milk\n  5: Tea\n",
+  })
+}
+
+test "a CR alone ends no line in a note that has an LF" {
+  check_search("done", [("copy.txt", "half\rall done\nchecked\r\ndone again\r\n")], CommandResult {
+    stdout: "copy.txt\n  1: half\u{fffd}all done\n  3: done again\n",
+  })
+}
