@@ -1186,3 +1186,25 @@ test "a CR alone ends no line in a note that has an LF" {
     stdout: "copy.txt\n  1: half\u{fffd}all done\n  3: done again\n",
   })
 }
+
+type LineText = blank | tea | milk
+type LineTexts = List<LineText> where it.size <= 8
+
+test "a note has the lines that were written, whichever system's line ends they have" (
+  lines: LineTexts,
+  order: ByteOrder?,
+) {
+  with_notes(() => {
+    line_end = each("\n", "\r\n", "\r")
+    text = lines.map(line => if line is :blank { "" } else { line.name }).join(line_end)
+      + each("", line_end)
+    write_file("notes/a", if order is some(chosen) { utf16(text, chosen) } else { copy text.bytes })
+
+    var expected = if lines.has(:tea) { "a\n" } else { "" }
+    for at, line in lines {
+      if line is :tea { expected.add("  {at + 1}: tea\n") }
+    }
+
+    expect find("tea").stdout == expected
+  })
+}
