@@ -25,7 +25,7 @@ Build it with `stet release -o out/notesearch`, and put out/ on your PATH.
 - **A `*` straight after a word stands for any ending,** or none. `'budg*'` finds "budg", "budget" and "Budgeting", but not "rebudget", and `'renew* pass*'` finds "renewed passports". `'caf*'` finds "café", and `'cafe*'` doesn't. A `*` anywhere else, as in `'*ing'` or `'col*r'`, is an error.
 - **A `|` divides a term into alternatives,** and any of them will do: `'color|colour'`, or `'oat milk | soy*'`. Put quotes around a term with `*` or `|`, or the shell will act on them. In a note's own text they're punctuation.
 - **`--not TERM` leaves out each note that has that term,** as in `'invoice*' --not draft --not 'paid in full|cancel*'`. The other notes keep their lines and their order, and `-n` counts those. A search still needs an ordinary term.
-- **Notes are read as UTF-8,** or as UTF-16 if they begin with its byte order mark, in either order. No other encoding is guessed at. Results are always shown in UTF-8. A file with a zero character in its first 8 KB isn't text.
+- **Notes are read as UTF-8,** or as UTF-16 if they begin with its byte order mark, in either order. No other encoding is guessed at. Results are always shown in UTF-8. A line ends with LF or CR LF, or with CR in a note that has no LF at all. A file with a zero character in its first 8 KB isn't text.
 - **A search exits** with 0 if it found something, 1 if it didn't, and 2 after an error or if it had to skip a note, which it names.
 - **A .txt or .md file that isn't text** is skipped and named by every search, until it's mended, removed or renamed. Those endings may be in either case. An empty file is text.
 - **A new file that's still open is a save under way** for its first second, as when Vim or git writes a note. A search waits for it, as part of the 3 seconds that it allows for saves, and answers from the whole note once it's closed. If it's still open after that second, it's a log, and is searched as far as it has been written. So a search can still miss a note in silence during a save that takes longer than a second, or in the instant when the old file has gone and no new one has its name.

@@ -19,9 +19,15 @@ pub fn has_zero_character(contents: [u8]) -> Bool {
 }
 
 // Whatever isn't a character becomes U+FFFD.
-pub fn decode(contents: [u8]) -> Text {
+fn characters_of(contents: [u8]) -> Text {
   units = utf16_units(contents) else return contents.utf8_lossy()
   var text = Text.from_utf16(units)
   if contents.size % 2 == 1 { text.push_char('\u{fffd}') }
   text
+}
+
+// In a note with no LF at all, as on an old Mac, each CR ends a line.
+pub fn decode(contents: [u8]) -> Text {
+  text = characters_of(contents)
+  if text.has('\n') { text } else { text.replace("\r", "\n") }
 }

@@ -119,6 +119,7 @@ test "UTF-16 reads as it was written, with U+FFFD for what's broken" (
     expected.push_char('\u{fffd}')
   }
 
+  if not expected.has('\n') { expected = expected.replace("\r", "\n") }
   expect text_in(contents) == expected
 }
 
