@@ -125,6 +125,16 @@ test "the watcher saves its index at first, every few minutes, and when it's sto
   })
 }
 
+test "a watcher that's stopped as it saves doesn't say that the index wasn't saved" {
+  with_notes(() => {
+    process = start_command("watch notes")
+    pause_for(200, () => wait(5s), () => process.signal(:term))
+    process.signal(:term)
+    _ = process.wait_for_exit(1m)
+    expect not process.stderr().contains("wasn't saved")
+  })
+}
+
 test "a second watcher refuses to start" {
   with_notes(() => {
     _ = start_watcher()
