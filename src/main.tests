@@ -135,6 +135,30 @@ test "a watcher that's stopped as it saves doesn't say that the index wasn't sav
   })
 }
 
+test "whenever the watcher is stopped, it says nothing and leaves an index that can be used" {
+  with_notes(() => {
+    stop(start_watcher())
+    io.save("notes/shopping.txt", "bread")
+    wait(5s)
+    process = start_command("watch notes")
+    pause_for(200, () => wait(5s), () => process.signal(:term))
+    stop(process)
+    expect paths_with("bread") == "shopping.txt" and paths_with("milk") == "work/plan.md"
+  })
+}
+
+test "a watcher does say so if its index wasn't saved" {
+  with_notes(() => {
+    process = start_watcher()
+    io.save("notes/shopping.txt", "bread")
+    wait(5s)
+    main_host().edit_disk(disk => { disk.free_bytes = 0 })
+    process.signal(:term)
+    expect process.wait_for_exit(1m) == 143 and not saved_index_has("bread")
+    expect process.stderr().starts_with("notesearch: the index wasn't saved: ")
+  })
+}
+
 test "a second watcher refuses to start" {
   with_notes(() => {
     _ = start_watcher()
