@@ -5,6 +5,7 @@ import crc
 import io
 import settings
 import sha256
+import tasks
 import unicode
 import ./index { Index }
 
@@ -65,7 +66,9 @@ pub fn Cache.load(self) -> Index {
   @read_index() catch e {
     match e {
       Damaged(_) => Log.line("notesearch: the saved index is damaged, so it isn't used")
-      io.Error(reason) => Log.line("notesearch: the saved index isn't used: {reason}")
+      io.Error(reason) => if not tasks.is_canceled() {
+        Log.line("notesearch: the saved index isn't used: {reason}")
+      }
     }
 
     Index.new()

@@ -1,6 +1,7 @@
 // Decides when the watcher does its background work: rescanning, indexing and saving. No search
 // depends on any of it having been done.
 import io
+import tasks
 import ./cache { Cache }
 import ./names { NotePath }
 import ./tracker { Tracker }
@@ -72,12 +73,13 @@ fn Indexer.advance_round(edit self, now: MonotonicTime) {
   if @backlog.is_empty() and @tracker.index.is_mostly_stale() { @tracker.index.compact() }
 }
 
-// A failure is only logged, since searches work without a saved index.
+// A failure is only logged, since searches work without a saved index. Stopping the watcher doesn't
+// cut a save short.
 pub fn Indexer.save(edit self) {
   if not @tracker.is_unsaved { return }
 
   @next_save = Clock.monotonic() + save_interval
-  @cache.save(edit @tracker.index) catch e {
+  tasks.uncanceled(forever, () => @cache.save(edit @tracker.index)) catch e {
     return Log.line("notesearch: the index wasn't saved: {e}")
   }
 

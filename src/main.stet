@@ -5,6 +5,7 @@ import cli
 import io
 import printf
 import sockets
+import tasks
 import ./cache { Cache }
 import ./listings
 import ./queries { Query }
@@ -97,7 +98,13 @@ fn run_status(folder: Path) -> u8 {
 
 fn run_watcher(folder: Path) {
   // The grace period is for saving the index.
-  (_, received) = sockets.until_signal([:int, :term, :hup], 30s, () => watcher.run(folder))
+  (_, received) = sockets.until_signal([:int, :term, :hup], 30s, () => {
+    // A stop can cut the start short, which isn't a failure.
+    watcher.run(folder) catch e {
+      if not tasks.is_canceled() { fail e }
+    }
+  })
+
   if received is some(signal) { Signals.exit_with_signal(signal) }
 }
 

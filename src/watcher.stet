@@ -86,5 +86,5 @@ pub fn run(folder: Path) {
     if not tasks.is_canceled() { fail e }
   }
 
-  tasks.uncanceled(forever, () => state.save())
+  state.save()
 }
