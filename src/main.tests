@@ -1242,3 +1242,24 @@ test "a note has the lines that were written, whichever system's line ends they 
     expect find("tea").stdout == expected
   })
 }
+
+// Puts a symbolic link in place of a folder.
+fn link_folder(path: Str, target: Path) {
+  {
+    at = Path.inside("notes", path) else panic("it's a plain path")
+    io.remove_tree(at)
+    file_details.make_symlink(target, at)
+  } catch e {
+    panic("{e}")
+  }
+}
+
+test "a folder's edits are found after a link to it replaced another, as the watcher started" {
+  with_notes(() => {
+    write_file("notes/journal/a.md", "Monday\n")
+    io.make_folders("notes/diary")
+    _ = pause_for(200, start_watcher, () => link_folder("diary", "journal"))
+    write_file("notes/journal/a.md", "Monday\ndentist\n")
+    expect paths_with("dentist") == "journal/a.md"
+  })
+}
