@@ -1263,3 +1263,40 @@ test "a folder's edits are found after a link to it replaced another, as the wat
     expect paths_with("dentist") == "journal/a.md"
   })
 }
+
+// What becomes of the link afterwards.
+type LinkFate = stays | is_removed | becomes_folder
+
+test "whichever folder becomes a link to another, and whenever, every folder is still watched" {
+  set_time_limit(120s)
+  with_notes(() => {
+    for folder in ["a", "a/in", "b", "b/in"] { write_file("notes/{folder}/note", "Monday") }
+    is_running = each(false, true)
+    if is_running {
+      _ = start_watcher()
+
+      // So they're listed.
+      for folder in ["a", "b"] { file_details.chmod("notes/{folder}", 0o700) }
+    }
+
+    (path, target): (Str, Path) = each(("a", "b"), ("b", "a"), ("a/in", ".."), ("b/in", "../a"))
+    fate = each(LinkFate.all)
+    pause_for(
+      250,
+      () => if is_running { wait(5s) } else { _ = start_watcher() },
+      () => link_folder(path, target),
+    )
+
+    top = io.Folder.open_to_edit("notes")
+    if top.stat(path)?.kind is not :folder and fate is not :stays {
+      top.remove(path)
+      if fate is :becomes_folder { top.make_folders(path) }
+    }
+
+    wait(3s)
+    folders = top.walk("", _ => true).filter(entry => entry.stat.kind is :folder)
+    notes = (folders.map(folder => "{folder.name}/note") + ["note"]).sorted()
+    for note in notes { top.save(note, "dentist") }
+    expect paths_with("dentist") == notes.join(" ")
+  })
+}
