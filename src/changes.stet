@@ -16,7 +16,10 @@ pub type Changes {
   top: Path,
   marker_folder: Path,
   marker_id: Int,
-  folders: Map<Int, Text> = Map(),  // Each watch's folder, as of its last listing.
+
+  // The paths that led to each watch's folder when they were last listed. Adding a watch follows
+  // links, so a path that has just become one shares the watch of the folder that it leads to.
+  folders: Map<Int, Set<Text>> = Map(),
   touched: Set<Text> = Set(),
   pub readonly moved: Set<Text> = Set(),  // Those of them that a note may have been moved from.
   new_files: Set<Text> = Set(),           // Those that were created, and haven't been closed yet.
@@ -59,19 +62,19 @@ pub fn Changes.watch(edit self, folder: Str) {
     @top.inside(folder) else fail io.error(@top, :invalid)
   }
 
-  @folders[add_watch(@watcher, path)] = folder
+  _ = @folders.get_or_insert(add_watch(@watcher, path), Set()).add(folder)
 }
 
 // Stops watching the folders at or below `tops`, unless `list_again` watches them again.
 pub fn Changes.rewatch(edit self, tops: Set<Text>, list_again: fn(edit Changes)) {
-  released =
-    @folders.filter_map((id, folder) => if names.is_within(folder, tops) { id } else { none })
-  for id in released { _ = @folders.swap_remove(id) }
+  for _, edit paths in @folders { paths.retain(path => not names.is_within(path, tops)) }
   list_again(edit self)
 
-  // This fails if the folder was removed, which has ended its watch already.
-  for id in released {
-    if not @folders.has(id) { _ = Watch.remove(@watcher, id) }
+  for id in @folders.filter_map((id, paths) => if paths.is_empty() { id } else { none }) {
+    _ = @folders.swap_remove(id)
+
+    // This fails if the folder was removed, which has ended its watch already.
+    _ = Watch.remove(@watcher, id)
   }
 }
 
@@ -119,15 +122,17 @@ pub fn Changes.record(edit self, outcome: Watch.read) {
   }
 }
 
+// No event about a note is passed over, and any but a write or a chmod ends its baseline.
+spec fn Changes.has_recorded(self, folder: Str, event: unix.Change) -> Bool {
+  path = names.join(folder, system.decode_file_name(event.name))
+  if event.name.size > 0 and names.is_searched(path) {
+    @touched.has(path) and (event.kind is :written | :metadata_changed or @baseline(path) is none)
+  }
+}
+
 fn Changes.record_event(edit self, event: unix.Change) {
-  // No event about a note is passed over, and any but a write or a chmod ends its baseline.
-  claim if (old @folders).get(event.id) is some(folder)
-      and event.name.size > 0
-      and event.kind is not :events_lost {
-    path = names.join(folder, system.decode_file_name(event.name))
-    if names.is_searched(path) {
-      @touched.has(path) and (event.kind is :written | :metadata_changed or @baseline(path) is none)
-    }
+  claim if (old @folders).get(event.id) is some(paths) and event.kind is not :events_lost {
+    every folder in paths { @has_recorded(folder, event) }
   }
 
   claim if event.kind is :events_lost { @touched.has("") and @untracked.has("") }
@@ -139,7 +144,19 @@ fn Changes.record_event(edit self, event: unix.Change) {
     return @lose_track("")
   }
 
-  folder = copy (@folders.get(event.id) else return)
+  paths = copy (@folders.get(event.id) else return)
+  for folder in paths {
+    invariant every done in paths { _rest.has(done) or @has_recorded(done, event) }
+
+    @record_event_in(folder, event)
+  }
+}
+
+fn Changes.record_event_in(edit self, folder: Str, event: unix.Change) {
+  claim @has_recorded(folder, event)
+  claim @touched.has_all(old @touched) and @untracked.has_all(old @untracked)
+  claim every path, baseline in @baselines { (old @baselines).get(path) == baseline }
+
   path = if event.name.is_empty() {
     folder
   } else {

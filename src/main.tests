@@ -1264,8 +1264,15 @@ test "a folder's edits are found after a link to it replaced another, as the wat
   })
 }
 
-// What becomes of the link afterwards.
-type LinkFate = stays | is_removed | becomes_folder
+// Once the watcher has settled, saves `word` in every folder, and expects it to be found in each.
+fn check_every_folder(word: Str) {
+  wait(3s)
+  top = io.Folder.open_to_edit("notes")
+  folders = top.walk("", _ => true).filter(entry => entry.stat.kind is :folder)
+  notes = (folders.map(folder => "{folder.name}/note") + ["note"]).sorted()
+  for note in notes { top.save(note, word, durable: false) }
+  expect paths_with(word) == notes.join(" ")
+}
 
 test "whichever folder becomes a link to another, and whenever, every folder is still watched" {
   set_time_limit(120s)
@@ -1280,23 +1287,18 @@ test "whichever folder becomes a link to another, and whenever, every folder is 
     }
 
     (path, target): (Str, Path) = each(("a", "b"), ("b", "a"), ("a/in", ".."), ("b/in", "../a"))
-    fate = each(LinkFate.all)
     pause_for(
-      250,
+      170,
       () => if is_running { wait(5s) } else { _ = start_watcher() },
       () => link_folder(path, target),
     )
 
-    top = io.Folder.open_to_edit("notes")
-    if top.stat(path)?.kind is not :folder and fate is not :stays {
-      top.remove(path)
-      if fate is :becomes_folder { top.make_folders(path) }
-    }
+    check_every_folder("dentist")
 
-    wait(3s)
-    folders = top.walk("", _ => true).filter(entry => entry.stat.kind is :folder)
-    notes = (folders.map(folder => "{folder.name}/note") + ["note"]).sorted()
-    for note in notes { top.save(note, "dentist") }
-    expect paths_with("dentist") == notes.join(" ")
+    // Nor does the link take a watch with it when it goes.
+    top = io.Folder.open_to_edit("notes")
+    top.remove_tree(path)
+    if is_running { top.make_folders(path) }
+    check_every_folder("doctor")
   })
 }
