@@ -5,13 +5,17 @@ This needs a real disk, since the fake one reports writes that Linux wouldn't.
 """
 import contextlib
 import itertools
+import mmap
 import os
+import random
+import shutil
 import subprocess
 import time
+from concurrent.futures import ThreadPoolExecutor
 from pathlib import Path
 
 PROGRAM = os.environ["PROGRAM"]
-FOLDERS = (Path(f"notes{number}") for number in itertools.count())
+FOLDERS = map(Path, map("case{}/notes".format, itertools.count()))
 
 
 def run(*arguments):
@@ -32,7 +36,7 @@ def shell(notes, commands):
 @contextlib.contextmanager
 def watched(setup):
     notes = next(FOLDERS)
-    notes.mkdir()
+    notes.mkdir(parents=True)
     shell(notes, setup)
     watcher = subprocess.Popen([PROGRAM, "watch", notes])
     try:
@@ -62,6 +66,92 @@ def check_removed_link():
         assert paths_with(notes, "dentist") == ["a.md"]
 
 
+SHELVES = ["", "one/", "two/", "one/in/"]
+NAMES = [shelf + name for shelf in SHELVES for name in ("a.md", "b.md")]
+ELSEWHERE = [".hidden", "a.md~", "../outside"]
+
+
+def append(path, word):
+    with open(path, "a") as file:
+        file.write(f"{word}\n")
+
+
+def write_mapped(path, word):
+    with open(path, "r+b") as file, mmap.mmap(file.fileno(), 0) as text:
+        text[: len(word)] = word.encode()
+
+
+def save(path, word):
+    path.parent.mkdir(parents=True, exist_ok=True)
+    path.with_name(".saved").write_text(f"{word}\n")
+    path.with_name(".saved").rename(path)
+
+
+def take_step(rng, notes, word):
+    """Makes one change. Text is only written through a name that's searched."""
+    present = [name for name in NAMES if (notes / name).exists()]
+    newest = max(present, key=lambda name: (notes / name).stat().st_ctime_ns, default="a.md")
+    note = notes / rng.choice(present + [newest] * len(present) or NAMES)
+    other = notes / rng.choice(NAMES)
+    shelf, other_shelf = (notes / rng.choice(SHELVES[1:] + ["../away"]) for _ in range(2))
+    match rng.choice(["link"] * 4 + ["write"] * 4 + ["save", "remove", "move", "hide", "shelf"] * 2):
+        case "link":
+            other.parent.mkdir(parents=True, exist_ok=True)
+            if other.exists():
+                os.link(note, notes / "temporary")
+                (notes / "temporary").rename(other)
+                (notes / "temporary").unlink(missing_ok=True)
+            else:
+                os.link(note, other)
+            rng.choice([append, write_mapped, lambda *_: None])(other, word)
+            match rng.choice(["stay", "remove", "move", "hide", "replace"]):
+                case "remove":
+                    other.unlink()
+                case "move":
+                    other.rename(notes / rng.choice(NAMES))
+                case "hide":
+                    other.rename(notes / rng.choice(ELSEWHERE))
+                case "replace":
+                    save(other, "replaced")
+        case "write":
+            (rng.choice([append, write_mapped]) if note.exists() else append)(note, word)
+        case "save":
+            save(other, word)
+        case "remove":
+            note.unlink()
+        case "move":
+            note.rename(other)
+        case "hide":
+            note.rename(notes / rng.choice(ELSEWHERE))
+        case "shelf":
+            if rng.random() < 0.6:
+                shelf.rename(other_shelf)
+            else:
+                shutil.rmtree(shelf)
+
+
+def check_any_links(seed):
+    """After each burst of changes, its words are found in exactly the notes that have them."""
+    rng = random.Random(seed)
+    with watched("mkdir one; for n in a.md b.md one/a.md; do echo starting > $n; done") as notes:
+        for burst in range(20):
+            word = f"word{burst:04}"
+            for _ in range(rng.randint(1, 4)):
+                with contextlib.suppress(OSError):  # Not every step that's drawn can be taken.
+                    take_step(rng, notes, word)
+            searched = [path for path in notes.rglob("[ab].md") if word in path.read_text()]
+            expected = sorted(str(path.relative_to(notes)) for path in searched)
+            assert paths_with(notes, word) == expected, (seed, burst, expected)
+
+            # A note that's known to have links, or is still waiting, would be looked at anyway.
+            if rng.random() < 0.7:
+                for name in [name for name in NAMES if (notes / name).exists()] + ["a.md"]:
+                    save(notes / name, "starting")
+                settle(notes)
+
+
 os.environ["XDG_CACHE_HOME"] = os.path.abspath("cache")
 check_replaced_link()
 check_removed_link()
+with ThreadPoolExecutor(8) as pool:
+    list(pool.map(check_any_links, range(24)))
