@@ -246,6 +246,11 @@ pub fn Index.waiting(self) -> List<NotePath> {
   @notes.filter_map((path, note) => if note.is_current { none } else { copy path })
 }
 
+pub fn Index.paths_of(self, files: Set<Identity>) -> List<NotePath> {
+  if files.is_empty() { return [] }
+  @notes.filter_map((path, note) => if files.has(note.stamp.identity) { copy path } else { none })
+}
+
 // Whether the candidate is a note that matches, and has the tally that reading it would give.
 spec fn is_right(candidate: Candidate, query: Query, texts: Texts) -> Bool {
   texts.get(candidate.fingerprint) is some(text)

@@ -4,7 +4,7 @@ import file_details
 import io
 import tasks
 import ./names { NotePath }
-import ./versions { Stamp }
+import ./versions { Identity, Stamp }
 
 // A note or a folder that a search couldn't look in.
 pub data Skipped {
@@ -30,7 +30,7 @@ fn state_of(folder: io.Folder) -> FolderState {
 
 pub data Listing {
   notes: Map<NotePath, Stamp> = Map(),
-  hard_linked: Set<Text> = Set(),  // The notes that have other names too.
+  hard_linked: Map<Text, Identity> = Map(),  // The notes that have other names too.
   folders: Map<Text, FolderState> = Map(),
   skipped: List<Skipped> = [],
 }
@@ -51,8 +51,9 @@ fn Listing.visit(edit self, parent: io.Folder, name: Str, path: Str) -> Bool {
 
   metadata = found else return false
   if metadata.kind is :file {
-    @notes[note] = versions.stamp_of(metadata)
-    if metadata.links > 1 { _ = @hard_linked.add(path) }
+    stamp = versions.stamp_of(metadata)
+    @notes[note] = stamp
+    if metadata.links > 1 { @hard_linked[path] = stamp.identity }
   }
 
   metadata.kind is :folder

@@ -55,8 +55,8 @@ fn Tracker.open_top(edit self) -> io.Folder {
   top
 }
 
-// Lists and watches everything at or below `tops`. Returns whether it found a new hard link.
-fn Tracker.rescan(edit self, top: io.Folder, tops: Set<Text>) -> Bool {
+// Lists and watches everything at or below `tops`.
+fn Tracker.rescan(edit self, top: io.Folder, tops: Set<Text>) {
   var listing = Listing {}, unwatched = List<(Text, io.Error)>()
   @changes.rewatch(
     tops,
@@ -75,8 +75,14 @@ fn Tracker.rescan(edit self, top: io.Folder, tops: Set<Text>) -> Bool {
     @split_names.retain(path => @index.stamp(path) is not none)
   }
 
-  has_new_link = not @unreported.has_all(listing.hard_linked)
-  @unreported = listing.hard_linked
+  // Only a new link's own folder is told of it, so its other names come from the index.
+  @unreported = Set.of(listing.hard_linked.map((path, _) => copy path))
+  for path in @index.paths_of(Set.of(listing.hard_linked.values())) {
+    if not @unreported.add(path) { continue }
+    @index.distrust(path)
+    @changes.set_baseline(path, none)
+  }
+
   for skipped in listing.skipped { _ = @unreported.add(skipped.path) }
   for (folder, failure) in unwatched {
     _ = @unreported.add(folder)
@@ -93,7 +99,6 @@ fn Tracker.rescan(edit self, top: io.Folder, tops: Set<Text>) -> Bool {
   }
 
   @skipped = listing.skipped
-  has_new_link
 }
 
 // A note that may be closed without an event can't have a baseline.
@@ -114,15 +119,10 @@ fn Tracker.apply_changes(edit self, top: io.Folder) -> Set<Text> {
     if NotePath.of(path) is some(note) { @index.distrust(note) }
   }
 
-  var tops = touched.union(@unreported)
+  tops = touched.union(@unreported)
   if tops.is_empty() { return tops }
 
-  // A new hard link may be to any note, whose own folder isn't told of it.
-  has_new_link = @rescan(top, tops)
-  if has_new_link and not tops.has("") {
-    tops = Set.of([""])
-    _ = @rescan(top, tops)
-  }
+  @rescan(top, tops)
 
   // Whatever a new file's first writer adds counts as growth.
   for path in @changes.take_new_files() { @set_baseline(path, versions.fingerprint_of([])) }

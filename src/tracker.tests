@@ -113,6 +113,24 @@ test "an edit through a hard link is found under both names" {
   expect tracker.paths_with("soy") == "a b"
 }
 
+// The fake disk may report a write under any of a file's names, so this drops what it has reported.
+fn Tracker.miss_events(self) {
+  while tasks.limit_waits(1s, () => @changes.wait()) is :ok(_) {}
+}
+
+test "a link that's pointed at another note makes that note's own name be checked too" {
+  var tracker = start_tracker()
+  for name in ["mon", "tue"] { write(name, "oat") }
+  file_details.make_hard_link("notes/mon", "notes/today")
+  tracker.settle()
+  io.remove("notes/today")
+  file_details.make_hard_link("notes/tue", "notes/today")
+  tracker.settle()
+  write("today", "soy")
+  tracker.miss_events()
+  expect tracker.paths_with("soy") == "today tue"
+}
+
 test "folders that there's no watch left for are still current" {
   Fs.max_watches = each(1, 2)
   var tracker = start_tracker()
@@ -367,7 +385,7 @@ test "a save that no event reports isn't taken for growth" {
 
   // The fake disk reports more than Linux would, so its events are thrown away.
   save_more()
-  while tasks.limit_waits(1s, () => tracker.changes.wait()) is :ok(_) {}
+  tracker.miss_events()
   file = half_overwrite()
   _ = tasks.sleep(3s)
   if blindness is :old_link {
