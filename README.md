@@ -35,7 +35,7 @@ Build it with `stet release -o out/notesearch`, and put out/ on your PATH.
 On 20,000 notes (37 MB), the first index takes a second and the watcher keeps about 95 MB. A search takes about 5 ms for a rare word, and 30 ms for the ten best notes with a common one. If every name has 80 words, that becomes 220 MB, 30 ms and 80 ms. `'s* t*' -n 10` takes about 0.1 s. Each note is read whole, and indexing it briefly takes about 15 times its size in memory, or about 40 if it keeps changing.
 
 ## How it stays current
-Before it answers, the watcher puts a marker in its inotify queue and reads up to it, so it knows of every earlier save (src/changes.stet). It lists the paths that changed, and recognizes moved files by their inodes (src/index.stet). A restart does the same for the whole folder. The index only proposes notes: each result is matched again, and gets its lines, from one read of the file (src/search.stet), which is refused if a save may be under way (src/versions.stet).
+Before it answers, the watcher puts a marker in its inotify queue and reads up to it, so it knows of every earlier save (src/changes.stet). It lists the paths that changed, and recognizes moved files by their inodes (src/index.stet). A restart does the same for the whole folder. Linux reports a write only under the name that it was made through, so a hard link's other names are looked up by inode. If a link may have come and gone unseen, every note's size and times are compared (src/arrivals.stet). The index only proposes notes: each result is matched again, and gets its lines, from one read of the file (src/search.stet), which is refused if a save may be under way (src/versions.stet).
 
 A note that's open for writing is only read as far as a version that's known to be whole. The watcher can move that point on as a log grows, for as long as its events show that nobody has closed the note (a *baseline*, in src/changes.stet). NOTES.md says what that can't detect. In a new file's first second the watcher vouches for none of it, so a search waits, and asks again if the file stays open.
 
@@ -51,7 +51,7 @@ A *waiting* note is one that's known to be new or changed, and hasn't been index
 
 | Rule | Proved | Only tested |
 |-|-|-|
-| A fresh save is found | The watcher reads Linux's reports of changes before it answers, and records each one about a note. When a note is checked, a new size or time makes it wait, and so does having been open when it was indexed. A search reads every waiting note. Without `-n`, a note that it reads and finds to match is a result. A closed note is accepted whole, unless it changed an instant ago | That every change is noticed and its note checked, even while notes are being moved, and that a growing log is found |
+| A fresh save is found | The watcher reads Linux's reports of changes before it answers, and records each one about a note. When a note is checked, a new size or time makes it wait, and so does having been open when it was indexed. A search reads every waiting note. Without `-n`, a note that it reads and finds to match is a result. A closed note is accepted whole, unless it changed an instant ago | That every change is noticed and its note checked, even while notes are being moved or links are made and removed, and that a growing log is found |
 | Versions aren't mixed | A result's terms and lines are all judged on one read of the note. If Linux says that the note is open for writing, a search takes only a version that's on record as whole. The watcher accepts text added to such a version only if it has had no report that the note was closed or replaced. In the index, a phrase never runs into another version | That the versions on record really were whole, even after a folder is moved or a hard link is made. Noticing a write or a replacement during the read |
 | A new file isn't searched half written | A file that the watcher says is new isn't read until Linux says that it's closed | Which files are new and for how long, with or without a watcher. That a search waits for them, and then treats them as logs |
 | No swap or backup files | A path is left out exactly if the file or one of its folders has a name or a place in the "Left out" list above. No name ending in .txt or .md is on that list, unless it's hidden. Each result's path is also checked as the program runs | That the list has the names that editors use |

@@ -6,6 +6,7 @@ import io
 import system
 import tasks
 import unix
+import ./arrivals { Arrivals }
 import ./names
 import ./versions { Fingerprint }
 
@@ -34,6 +35,7 @@ pub type Changes {
 
   // Until these folders are listed again, events below them may be missing or have the wrong path.
   untracked: Set<Text> = Set(),
+  pub arrivals: Arrivals = Arrivals.new(),
 }
 
 fn add_watch(watcher: unix.Watcher, path: Path) -> Int {
@@ -55,14 +57,18 @@ pub fn Changes.open(top: Path, marker_folder: Path) -> Changes {
 }
 
 // Watches one folder. Call it before listing the folder, so that no change falls in between.
-pub fn Changes.watch(edit self, folder: Str) {
+// Returns whether it had no watch until now.
+pub fn Changes.watch(edit self, folder: Str) -> Bool {
   path = if folder.is_empty() {
     @top
   } else {
     @top.inside(folder) else fail io.error(@top, :invalid)
   }
 
-  _ = @folders.get_or_insert(add_watch(@watcher, path), Set()).add(folder)
+  id = add_watch(@watcher, path)
+  is_new = not @folders.has(id)
+  _ = @folders.get_or_insert(id, Set()).add(folder)
+  is_new
 }
 
 // Stops watching the folders at or below `tops`, unless `list_again` watches them again.
@@ -165,6 +171,7 @@ fn Changes.record_event_in(edit self, folder: Str, event: unix.Change) {
 
   if not event.name.is_empty() and not names.is_searched(path) { return }
 
+  @arrivals.record(path, event)
   if event.kind is :moved_away { @record_move(path) } else { @touch(path) }
   if event.kind is :written | :metadata_changed { return }
   if event.is_folder or event.name.is_empty() { return @lose_track(path) }
@@ -205,10 +212,14 @@ pub fn Changes.take_touched(edit self) -> Set<Text> {
   if not untracked.is_empty() {
     @baselines.retain((path, _) => not names.is_within(path, untracked))
     @new_files.retain(path => not names.is_within(path, untracked))
+    @arrivals.lose_track(untracked)
   }
 
   @moved = Set()
   replace(edit @touched, Set())
 }
+
+// Call this once those paths have been listed, and it has caught up again.
+pub fn Changes.confirm_listing(edit self) { @arrivals.confirm(@touched) }
 
 pub fn Changes.take_new_files(edit self) -> Set<Text> { replace(edit @new_files, Set()) }

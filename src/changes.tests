@@ -7,7 +7,7 @@ fn watch_notes() -> Changes {
   io.make_folders("notes/work")
   io.make_folders("cache")
   var changes = Changes.open("notes", "cache")
-  for folder in ["", "work"] { changes.watch(folder) }
+  for folder in ["", "work"] { _ = changes.watch(folder) }
   changes
 }
 
@@ -32,7 +32,7 @@ test "a moved folder is reported under its new name once it's watched again" {
   io.rename("notes/work", "notes/home")
   expect changes.news() == ["home", "work"]
 
-  changes.rewatch(Set.of(["home", "work"]), (edit again) => again.watch("home") catch _ {})
+  changes.rewatch(Set.of(["home", "work"]), (edit again) => _ = again.watch("home") catch _ {})
   io.save("notes/home/a", "milk")
   expect changes.news() == ["home/a"]
 }

@@ -198,6 +198,8 @@ pub fn Index.current_fingerprint(self, path: NotePath) -> Fingerprint? {
 
 pub fn Index.stamp(self, path: NotePath) -> Stamp? { @notes.get(path)?.stamp }
 
+pub fn Index.was_open(self, path: NotePath) -> Bool { @notes.get(path)?.was_open == true }
+
 pub fn Index.last_fingerprint(self, path: NotePath) -> Fingerprint? {
   @notes.get(path)?.indexed?.fingerprint
 }
@@ -244,6 +246,10 @@ pub fn Index.is_mostly_stale(self) -> Bool {
 
 pub fn Index.waiting(self) -> List<NotePath> {
   @notes.filter_map((path, note) => if note.is_current { none } else { copy path })
+}
+
+pub fn Index.current_stamps(self) -> List<(NotePath, Stamp)> {
+  @notes.filter_map((path, note) => if note.is_current { (copy path, note.stamp) } else { none })
 }
 
 pub fn Index.paths_of(self, files: Set<Identity>) -> List<NotePath> {

@@ -101,6 +101,30 @@ pub fn Listing.has_changed(self, top: io.Folder, folder: Str) -> Bool {
   now != earlier
 }
 
+// Returns none if it can't be looked at. Reading the note will say why.
+pub fn stamp_at(folder: io.Folder, path: Str) -> Stamp? {
+  versions.stamp_of(try (file_details.metadata_in(folder, path) catch _ { none }))
+}
+
+// Returns the notes that no longer have these stamps.
+pub fn changed(top: io.Folder, notes: [(NotePath, Stamp)]) -> List<NotePath> {
+  var found = List<NotePath>()
+  for neighbors in notes.chunks_by(((path, _)) => names.folder_of(path)) {
+    // Opening their folder just once halves the time. It fails for the top, which is open already.
+    parent: io.Folder? = top.subfolder(names.folder_of(neighbors[0].0)) catch _ { none }
+    for (path, stamp) in neighbors {
+      now = match parent {
+        some(folder) => stamp_at(folder, names.without_folders(path))
+        none => stamp_at(top, path)
+      }
+
+      if now != stamp { found.push(path) }
+    }
+  }
+
+  found
+}
+
 // Lists every note, with no events to say what has moved meanwhile.
 pub fn list_all(top: io.Folder) -> Listing {
   var listing = Listing {}

@@ -157,7 +157,7 @@ pub fn should_be_text(path: Str) -> Bool {
   lower.ends_with(".txt") or lower.ends_with(".md")
 }
 
-fn without_folders(path: Str) -> Str {
+pub fn without_folders(path: Str) -> Str {
   claim path.ends_with(result) and not result.has('/')
   claim result.size == path.size or path[path.size - result.size - 1] == '/'
 
@@ -187,6 +187,10 @@ fn without_ending(name: Str) -> Str {
 fn name_of(path: Str) -> Str { without_ending(without_folders(path)) }
 
 pub fn words_of(path: Str) -> List<Word> { words.split(name_of(path)) }
+
+pub fn folder_of(path: Str) -> Str {
+  if path.cut_last('/') is (folder, some(_)) { folder } else { "" }
+}
 
 pub fn join(folder: Str, name: Str) -> Text {
   if folder.is_empty() { name } else { "{folder}/{name}" }

@@ -28,6 +28,10 @@ pub type Tracker {
   // couldn't be watched or listed, and notes that can be written through another name.
   unreported: Set<Text> = Set(),
   has_warned: Bool = false,
+
+  // A link may have been made, written through and removed in a folder that had no watch.
+  may_have_missed_link: Bool = false,
+  unwatched: Map<Text, Stamp> = Map(),  // Such folders, if their next change is sure to show.
 }
 
 // Starts from an index that may be out of date in any way.
@@ -57,13 +61,18 @@ fn Tracker.open_top(edit self) -> io.Folder {
 
 // Lists and watches everything at or below `tops`.
 fn Tracker.rescan(edit self, top: io.Folder, tops: Set<Text>) {
-  var listing = Listing {}, unwatched = List<(Text, io.Error)>()
+  started = Clock.now()
+  var listing = Listing {}, unwatched = List<(Text, io.Error)>(), has_new_watch = false
   @changes.rewatch(
     tops,
     (edit watches) => for path in tops {
       if names.is_below(path, tops) { continue }
       listing.add_tree(top, path, folder => {
-        watches.watch(folder) catch e { unwatched.push((copy folder, e)) }
+        {
+          if watches.watch(folder) { has_new_watch = true }
+        } catch e {
+          unwatched.push((copy folder, e))
+        }
       })
     },
   )
@@ -84,11 +93,18 @@ fn Tracker.rescan(edit self, top: io.Folder, tops: Set<Text>) {
   }
 
   for skipped in listing.skipped { _ = @unreported.add(skipped.path) }
+
+  var stamps = Map<Text, Stamp>()
   for (folder, failure) in unwatched {
     _ = @unreported.add(folder)
+    if listing.folders.get(folder) is some(state) { stamps[folder] = state.stamp }
     if listing.has_changed(top, folder) { @changes.record_move(folder) }
     @warn_of_unwatched(failure)
   }
+
+  if has_new_watch or stamps != @unwatched { @may_have_missed_link = true }
+  stamps.retain((_, stamp) => stamp.changed.moment() < started and not stamp.is_fresh(started))
+  @unwatched = stamps
 
   for path, stamp in listing.notes {
     if names.is_within(path, @unreported) {
@@ -129,20 +145,15 @@ fn Tracker.apply_changes(edit self, top: io.Folder) -> Set<Text> {
   tops
 }
 
-// Makes every note that was changed before this call wait to be indexed.
-pub fn Tracker.refresh(edit self) {
-  claim if succeeds { Changes.catch_up(_) returned _ }
-
-  top = @open_top()
-  @changes.end_first_seconds()
-  @changes.catch_up()
-
+// Lists whatever the events are about.
+fn Tracker.follow_events(edit self, top: io.Folder) {
   // A note that's moved during a rescan can slip through it, so look again at what has changed
   // meanwhile. The limit keeps a busy writer from holding up a search.
   var listed = Set<Text>()
   for _ in 0..max_rescans {
     listed = @apply_changes(top)
     @changes.catch_up()
+    @changes.confirm_listing()
     if not @changes.has_touched() { return }
   }
 
@@ -153,6 +164,33 @@ pub fn Tracker.refresh(edit self) {
       @skipped.push(listings.moving(from))
     }
   }
+}
+
+// Finds the notes that were written through a link which no listing saw.
+fn Tracker.check_for_missed_links(edit self, top: io.Folder) {
+  has_lost_name = @changes.arrivals.take_loss()
+  if not replace(edit @may_have_missed_link, false) and not has_lost_name { return }
+
+  for path in listings.changed(top, @index.current_stamps()) { @index.distrust(path) }
+  if not has_lost_name { return }
+
+  // The close of such a save was reported under the lost name. Only a known log keeps its baseline.
+  for path in @index.waiting() {
+    if not @index.was_open(path) and @changes.baseline(path) == @index.last_fingerprint(path) {
+      @changes.set_baseline(path, none)
+    }
+  }
+}
+
+// Makes every note that was changed before this call wait to be indexed.
+pub fn Tracker.refresh(edit self) {
+  claim if succeeds { Changes.catch_up(_) returned _ }
+
+  top = @open_top()
+  @changes.end_first_seconds()
+  @changes.catch_up()
+  @follow_events(top)
+  @check_for_missed_links(top)
 }
 
 // Reads a note, even an open one if it has only been added to since its baseline.
@@ -200,7 +238,7 @@ fn Tracker.known(self, path: NotePath) -> Known {
 fn Tracker.latest(edit self, top: io.Folder, path: NotePath) -> Fingerprint? {
   for _ in 0..max_reads {
     :baseline(baseline) = @known(path) else return none
-    if @index.stamp(path)?.size == baseline.size { return baseline }
+    if listings.stamp_at(top, path)?.size == baseline.size { return baseline }
     version = @read(top, path) catch Refusal(_) { continue }
     return version.fingerprint.as_baseline(version.stamp)
   }

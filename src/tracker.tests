@@ -141,6 +141,19 @@ test "folders that there's no watch left for are still current" {
   expect tracker.paths_with("soy") == "work/a" and Log.lines.size == 1
 }
 
+test "a link that comes and goes in a folder with no watch doesn't hide an edit" {
+  Fs.max_watches = 2
+  var tracker = start_tracker()
+  io.make_folders("notes/work")
+  write("a", "oat")
+  tracker.settle()
+  file_details.make_hard_link("notes/a", "notes/work/b")
+  write("work/b", "soy")
+  tracker.miss_events()
+  io.remove_tree(each("notes/work/b", "notes/work"))
+  expect tracker.paths_with("soy") == "a"
+}
+
 test "a folder is named while it can't be read, and searched once it can" {
   var tracker = start_tracker()
   io.make_folders("notes/work")

@@ -66,6 +66,19 @@ def check_removed_link():
         assert paths_with(notes, "dentist") == ["a.md"]
 
 
+def check_removed_link_and_open_notes():
+    """A save through such a link isn't taken for growth, but a log is still searched."""
+    with watched("echo ffff > a.md") as notes, open(notes / "log", "wb", 0) as log:
+        log.write(b"first\n")
+        assert paths_with(notes, "first") == ["log"]
+        shell(notes, "ln a.md b.md; (echo eeee; echo eeee) >> b.md; rm b.md")
+        with open(notes / "a.md", "r+b", 0) as file:
+            file.write(b"ffff\nffff\n")
+            log.write(b"second\n")
+            result = run("search", notes, "ffff eeee|second")
+        assert result.stdout == "log\n  2: second\n" and "skipped a.md" in result.stderr, result
+
+
 SHELVES = ["", "one/", "two/", "one/in/"]
 NAMES = [shelf + name for shelf in SHELVES for name in ("a.md", "b.md")]
 ELSEWHERE = [".hidden", "a.md~", "../outside"]
@@ -153,5 +166,6 @@ def check_any_links(seed):
 os.environ["XDG_CACHE_HOME"] = os.path.abspath("cache")
 check_replaced_link()
 check_removed_link()
+check_removed_link_and_open_notes()
 with ThreadPoolExecutor(8) as pool:
     list(pool.map(check_any_links, range(24)))
