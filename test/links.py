@@ -79,6 +79,24 @@ def check_removed_link_and_open_notes():
         assert result.stdout == "log\n  2: second\n" and "skipped a.md" in result.stderr, result
 
 
+def open_unnamed(folder, path):
+    """Returns a file that was made with no name, got "Monday" and was then given one."""
+    file = open(os.open(folder, os.O_TMPFILE | os.O_RDWR), "r+b", 0)
+    file.write(b"Monday\n")
+    descriptors = os.open("/proc/self/fd", os.O_RDONLY)
+    os.link(str(file.fileno()), path, src_dir_fd=descriptors)
+    os.close(descriptors)
+    return file
+
+
+def check_unnamed_note():
+    with watched("true") as notes:
+        with open_unnamed(notes, notes / "a.md") as file:
+            time.sleep(2)
+            file.write(b"dentist\n")
+        assert paths_with(notes, "dentist") == ["a.md"]
+
+
 SHELVES = ["", "one/", "two/", "one/in/"]
 NAMES = [shelf + name for shelf in SHELVES for name in ("a.md", "b.md")]
 ELSEWHERE = [".hidden", "a.md~", "../outside"]
@@ -167,5 +185,6 @@ os.environ["XDG_CACHE_HOME"] = os.path.abspath("cache")
 check_replaced_link()
 check_removed_link()
 check_removed_link_and_open_notes()
+check_unnamed_note()
 with ThreadPoolExecutor(8) as pool:
     list(pool.map(check_any_links, range(24)))
