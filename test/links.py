@@ -97,6 +97,50 @@ def check_unnamed_note():
         assert paths_with(notes, "dentist") == ["a.md"]
 
 
+def open_unheard(notes, how):
+    """Returns a.md, open under no name that it still has, so that Linux reports nothing of it."""
+    if how in ("unnamed", "unnamed elsewhere"):
+        return open_unnamed(notes if how == "unnamed" else notes.parent, notes / "a.md")
+    shell(notes, "echo Monday > a.md")
+    settle(notes)
+    shell(notes, "mkdir one; ln a.md one/b.md")
+    file = open(notes / "one/b.md", "r+b", 0)
+    file.seek(0, os.SEEK_END)
+    shell(notes, {"removed": "rm -r one", "replaced": "echo other > c; mv c one/b.md"}[how])
+    return file
+
+
+def check_unheard_writer(how, pause, ending):
+    """However a writer came to be unheard, its text is found, and isn't mixed with the next's."""
+    with watched("true") as notes, open_unheard(notes, how) as file:
+        time.sleep(pause)
+        if ending == "mapped":
+            with mmap.mmap(file.fileno(), 0) as text:
+                text[:1] = b"M"  # Only the first write through a mapping changes the note's times.
+                run("search", notes, "Monday")
+                time.sleep(0.5)
+                text[:6] = b"doctor"
+            file.close()
+            assert paths_with(notes, "doctor") == ["a.md"], (how, pause)
+            return
+
+        file.write(b"dentist\n")
+        if ending != "closed":
+            result = run("search", notes, "dentist")
+
+            # A note with hard links that grows while it's open isn't taken for a log.
+            is_named = how in ("removed", "replaced") and "skipped a.md" in result.stderr
+            assert result.stdout == "a.md\n  2: dentist\n" or is_named, (how, pause, result)
+        file.write(b"eeee\neeee\n")
+        file.close()
+        if ending == "overwritten":
+            with open(notes / "a.md", "r+b", 0) as second:
+                second.write(b"Monday\ndentist\nffff\n")
+                result = run("search", notes, "ffff eeee")
+            assert result.stdout == "" and "skipped a.md" in result.stderr, (how, pause, result)
+        assert paths_with(notes, "eeee") == ["a.md"], (how, pause, ending)
+
+
 SHELVES = ["", "one/", "two/", "one/in/"]
 NAMES = [shelf + name for shelf in SHELVES for name in ("a.md", "b.md")]
 ELSEWHERE = [".hidden", "a.md~", "../outside"]
@@ -188,3 +232,9 @@ check_removed_link_and_open_notes()
 check_unnamed_note()
 with ThreadPoolExecutor(8) as pool:
     list(pool.map(check_any_links, range(24)))
+    writers = itertools.product(
+        ("unnamed", "unnamed elsewhere", "removed", "replaced"),
+        (0, 0.5, 1.5),
+        ("closed", "searched", "overwritten", "mapped"),
+    )
+    list(pool.map(check_unheard_writer, *zip(*writers)))
