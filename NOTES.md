@@ -28,8 +28,8 @@
 - A search waits up to 3 seconds in all for saves that are under way, and then skips those notes.
 - Rule 2 has two gaps, as Linux tells no more. On another user's file or a network disk, it doesn't say whether a note is open, so one counts as saved after a quiet second. And it doesn't say where a note was written. So if text is added to an open note and then overwritten, with no close in between and before the watcher has read it (usually 0.2 s, or just over a second for a new file), that counts as growth, which is the accepted price of searching logs. So does overwriting a file just after linking it into the folder and removing its other name, or after a save that was closed under a link which had been removed, or whose folder was just made.
 - Rule 9 has one gap, which is accepted: with no watcher, on a disk that keeps no birth times, a half-written new file isn't waited for if it has a zero character near its start, or has got the inode of an indexed note and so far has exactly that note's contents.
-- A minute is soon enough for changes that cause no event: those made from another machine, through a mapping that stays open, or through a hard link that has since been made outside the folder or under a name that's left out. So it is for a mapping through a short-lived link called 4913, which passes for Vim's test file. Once a minute the watcher compares every note's size and times, and reads again any that was open when it was indexed. It then finds the change, or the note is named as skipped until it's closed.
-- Notes that are known to have hard links, and folders that there's no inotify watch left for, are checked at every search.
+- A minute is soon enough for changes that cause no event: those made from another machine, through a mapping that stays open, or through a hard link that has since been made outside the folder or under a name that's left out. So it is for another user's file that's written under no name or a removed one, and for a mapping through a short-lived link called 4913, which passes for Vim's test file. Once a minute the watcher compares every note's size and times, and reads again any that was open when it was indexed. It then finds the change, or the note is named as skipped until it's closed.
+- Notes that are known to have hard links, notes that were open when they were indexed, and folders that there's no inotify watch left for, are checked at every search.
 - If a note is moved, removed or replaced during a search, the search starts again. After three tries it names the notes that vanished, and the places where files were moving, as skipped. With no watcher, that's any folder that gained or lost a file, even a hidden one, as it was listed.
 - A new file's first second is counted from when the watcher hears of it, or else from its birth time. If new files keep coming and staying open, those that are still in their first second after a search's 3 seconds are skipped and named.
 - Asking Linux whether a note is open takes a lease on it for an instant. A program that opens it for writing just then with O_NONBLOCK is told to try again, which is accepted.

@@ -35,7 +35,7 @@ Build it with `stet release -o out/notesearch`, and put out/ on your PATH.
 On 20,000 notes (37 MB), the first index takes a second and the watcher keeps about 95 MB. A search takes about 5 ms for a rare word, and 30 ms for the ten best notes with a common one. If every name has 80 words, that becomes 220 MB, 30 ms and 80 ms. `'s* t*' -n 10` takes about 0.1 s. Each note is read whole, and indexing it briefly takes about 15 times its size in memory, or about 40 if it keeps changing.
 
 ## How it stays current
-Before it answers, the watcher puts a marker in its inotify queue and reads up to it, so it knows of every earlier save (src/changes.stet). It lists the paths that changed, and recognizes moved files by their inodes (src/index.stet). A restart does the same for the whole folder. Linux reports a write only under the name that it was made through, so a hard link's other names are looked up by inode. If a link may have come and gone unseen, every note's size and times are compared (src/arrivals.stet). The index only proposes notes: each result is matched again, and gets its lines, from one read of the file (src/search.stet), which is refused if a save may be under way (src/versions.stet).
+Before it answers, the watcher puts a marker in its inotify queue and reads up to it, so it knows of every earlier save (src/changes.stet). It lists the paths that changed, and recognizes moved files by their inodes (src/index.stet). A restart does the same for the whole folder. Linux reports a write only under the name that it was made through, so a hard link's other names are looked up by inode. If a link may have come and gone unseen, every note's size and times are compared (src/arrivals.stet). Each search also checks the notes that were open when they were indexed, since Linux reports nothing of a file that was opened with no name. The index only proposes notes: each result is matched again, and gets its lines, from one read of the file (src/search.stet), which is refused if a save may be under way (src/versions.stet).
 
 A note that's open for writing is only read as far as a version that's known to be whole. The watcher can move that point on as a log grows, for as long as its events show that nobody has closed the note (a *baseline*, in src/changes.stet). NOTES.md says what that can't detect. In a new file's first second the watcher vouches for none of it, so a search waits, and asks again if the file stays open.
 

@@ -12,6 +12,8 @@ import ./versions { Fingerprint }
 
 const marker_timeout = 10s
 
+type Writer = heard | unheard
+
 pub type Changes {
   watcher: unix.Watcher,
   top: Path,
@@ -32,6 +34,10 @@ pub type Changes {
   // Each note's whole contents at some time, for as long as no event says that it has been closed
   // or replaced since. Whatever follows them in the file can't be left over from another save.
   baselines: Map<Text, Fingerprint> = Map(),
+
+  // Whether each open note's writes are reported, once that's known. They aren't if it was opened
+  // with no name, or under one that has gone, and then nor is its close.
+  writers: Map<Text, Writer> = Map(),
 
   // Until these folders are listed again, events below them may be missing or have the wrong path.
   untracked: Set<Text> = Set(),
@@ -108,6 +114,14 @@ pub fn Changes.set_baseline(edit self, path: Str, baseline: Fingerprint?) {
   if baseline is some(whole) { @baselines[path] = whole } else { _ = @baselines.swap_remove(path) }
 }
 
+// Call this on finding that an open note has grown, after catching up.
+pub fn Changes.record_growth(edit self, path: Str) { _ = @writers.get_or_insert(path, :unheard) }
+
+// Call this on finding that a note is closed.
+pub fn Changes.forget_unheard_writer(edit self, path: Str) {
+  if @writers.get(path) is some(:unheard) { _ = @writers.swap_remove(path) }
+}
+
 // Returns what's left of a new file's first second, or none if it's no longer new.
 pub fn Changes.time_left_as_new(self, path: Str) -> Duration? {
   (try @first_seconds.get(path)) - Clock.monotonic()
@@ -173,10 +187,17 @@ fn Changes.record_event_in(edit self, folder: Str, event: unix.Change) {
 
   @arrivals.record(path, event)
   if event.kind is :moved_away { @record_move(path) } else { @touch(path) }
+  if event.kind is :written {
+    // This is another writer, so the unheard one may have closed the note.
+    if @writers.get(path) is some(:unheard) { @set_baseline(path, none) }
+    @writers[path] = :heard
+  }
+
   if event.kind is :written | :metadata_changed { return }
   if event.is_folder or event.name.is_empty() { return @lose_track(path) }
 
   @set_baseline(path, none)
+  _ = @writers.swap_remove(path)
   if event.kind is :created {
     _ = @new_files.add(path)
     @first_seconds[path] = Clock.monotonic() + versions.first_second
@@ -212,6 +233,7 @@ pub fn Changes.take_touched(edit self) -> Set<Text> {
   if not untracked.is_empty() {
     @baselines.retain((path, _) => not names.is_within(path, untracked))
     @new_files.retain(path => not names.is_within(path, untracked))
+    @writers.retain((path, _) => not names.is_within(path, untracked))
     @arrivals.lose_track(untracked)
   }
 

@@ -252,6 +252,15 @@ pub fn Index.current_stamps(self) -> List<(NotePath, Stamp)> {
   @notes.filter_map((path, note) => if note.is_current { (copy path, note.stamp) } else { none })
 }
 
+// The same, for just the notes that were open when they were indexed.
+pub fn Index.open_stamps(self) -> List<(NotePath, Stamp)> {
+  @notes.filter_map((path, note) => if note.is_current and note.was_open {
+    (copy path, note.stamp)
+  } else {
+    none
+  })
+}
+
 pub fn Index.paths_of(self, files: Set<Identity>) -> List<NotePath> {
   if files.is_empty() { return [] }
   @notes.filter_map((path, note) => if files.has(note.stamp.identity) { copy path } else { none })

@@ -182,6 +182,14 @@ fn Tracker.check_for_missed_links(edit self, top: io.Folder) {
   }
 }
 
+// Linux reports nothing of a writer that has a note open under no name, or under one that has gone.
+fn Tracker.check_open_notes(edit self, top: io.Folder) {
+  for (path, stamp) in @index.open_stamps() {
+    is_open = top.is_open_for_writing(path) catch _ { none }
+    if is_open != true or listings.stamp_at(top, path) != stamp { @index.distrust(path) }
+  }
+}
+
 // Makes every note that was changed before this call wait to be indexed.
 pub fn Tracker.refresh(edit self) {
   claim if succeeds { Changes.catch_up(_) returned _ }
@@ -191,6 +199,7 @@ pub fn Tracker.refresh(edit self) {
   @changes.catch_up()
   @follow_events(top)
   @check_for_missed_links(top)
+  @check_open_notes(top)
 }
 
 // Reads a note, even an open one if it has only been added to since its baseline.
@@ -217,11 +226,13 @@ fn Tracker.read(edit self, top: io.Folder, path: NotePath) -> Version {
   baseline = @changes.baseline(path)
   version = versions.read(top, path, @known(path))
   @set_baseline(path, version.fingerprint.as_baseline(version.stamp))
+  if not version.is_open { @changes.forget_unheard_writer(path) }
 
   // The note may have been saved and opened again just before the read, which only its events show.
   if baseline is some(earlier) and earlier != version.fingerprint {
     @changes.catch_up()
     if @changes.baseline(path) != version.fingerprint { fail Refusal.changing }
+    if version.is_open { @changes.record_growth(path) }
   }
 
   version

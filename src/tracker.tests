@@ -579,3 +579,22 @@ test "a note that becomes a picture after the watcher's answer isn't found by it
   results = search.run(io.Folder.open_to_read("notes"), query, none, () => shortlist)
   expect results.hits == [] and results.skipped == []
 }
+
+test "a note's later text is found, and its next log too, though its first writer was unheard" {
+  var tracker = start_tracker()
+  file = io.open_to_write("notes/a")
+  tracker.refresh()  // Its first second starts now.
+  file.add("Monday")
+  tracker.miss_events()
+  tracker.settle()
+  file.add(" dentist")
+  file.close()
+  tracker.miss_events()
+  expect tracker.paths_with("dentist") == "a"
+
+  tracker.settle()
+  log = io.open_to_write("notes/a")
+  log.add(" doctor")
+  expect tracker.paths_with("doctor") == "a"
+  log.close()
+}
