@@ -1302,3 +1302,39 @@ test "whichever folder becomes a link to another, and whenever, every folder is 
     check_every_folder("doctor")
   })
 }
+
+// Empties a note, sets its size, and writes the first `written` bytes of `text`.
+fn start_sized_save(path: Str, text: [u8], written: Int = 0) -> io.File {
+  file = io.Folder.open_to_edit("notes").open_to_write(path, durable: false)
+  file.resize(0)
+  file.resize(text.size)
+  file.write_at(0, text[..written])
+  file
+}
+
+// Searches, while the file gets all of `text` and is closed after 0.3 s.
+fn find_in_pause(terms: Str, take file: io.File, text: [u8]) -> CommandResult {
+  var open: io.File? = file
+  (_, result) = tasks.all(
+    () => {
+      wait(300ms)
+      if open.take() is some(last) { last.write_at(0, text) }
+    },
+    () => find(terms),
+  )
+
+  result
+}
+
+const friday = "dentist Friday\n"
+
+test "a save that sets the size first is waited for" {
+  with_notes(() => {
+    sim.set_max_delay(0ms)
+    name = each("plan.org", "plan.md")
+    write_file("notes/{name}", "dentist Monday\n")
+    get_help(each(Help.saved_index, Help.watcher))
+    expect find_in_pause("dentist", start_sized_save(name, friday), friday)
+      == CommandResult { stdout: "{name}\n  1: {friday}" }
+  })
+}
