@@ -1338,3 +1338,89 @@ test "a save that sets the size first is waited for" {
       == CommandResult { stdout: "{name}\n  1: {friday}" }
   })
 }
+
+// What happens to plan.org between being indexed and being saved.
+type Prelude = nothing | is_renamed | is_replaced | was_empty | was_long
+
+test "however a note's room is set aside and filled, it's found whole or is named" {
+  set_time_limit(120s)
+  with_notes(() => {
+    sim.set_max_delay(0ms)
+    prelude = each(Prelude.all)
+    filler: Text = if prelude is :was_long { "-".repeat(9000) } else { "" }
+    write_file("notes/plan.org", if prelude is :was_empty { "" } else { "dentist{filler}" })
+    help = each(Help.saved_index, Help.watcher, Help.watcher_without_watches)
+    get_help(help)
+
+    name = if prelude is :is_renamed { "work/week.org" } else { "plan.org" }
+    if prelude is :is_renamed { move("plan.org", name) }
+    if prelude is :is_replaced { move("plan.org", "plan.org~") }
+
+    text = "dentist{filler}\nFriday dentist\n"
+    contents = if each(false, true) { utf16(text) } else { copy text.bytes }
+    file = start_sized_save(name, contents, each(0, contents.size - 6))
+
+    // The save may outlast the wait.
+    if each(false, true) {
+      wait(each(0s, 2m))
+      result = find("dentist")
+      expect result.exit_code == 2 and result.stdout == ""
+      expect result.stderr.starts_with("notesearch: skipped {name}: a program is writing it")
+      file.write_at(0, contents)
+      file.close()
+      expect paths_with("'friday dentist'") == name
+    } else {
+      expect find_in_pause("dentist", file, contents)
+        == CommandResult { stdout: "{name}\n  1: dentist{filler}\n  2: Friday dentist\n" }
+    }
+  })
+}
+
+test "a search finds a note whichever step it's at when a save sets the size" {
+  set_time_limit(120s)
+  with_notes(() => {
+    sim.set_max_delay(0ms)
+    write_file("notes/plan.org", "dentist Monday\n")
+    get_help(each(Help.saved_index, Help.watcher))
+    if each(false, true) { file_details.chmod("notes/plan.org", 0o600) }  // Now it's waiting.
+    operation = each(1..=120)
+    (result, file) = sim.pause_at_file_operation(
+      operation,
+      1m,
+      () => find("dentist"),
+      _ => start_sized_save("plan.org", friday) catch e { panic("{e}") },
+    )
+
+    if operation == 120 { expect file is none }  // So no operation was left out.
+    expect result.stdout == "plan.org\n  1: dentist Monday\n"
+      or result.stderr.starts_with("notesearch: skipped plan.org")
+  })
+}
+
+// What film.mp4 is before its pictures are written.
+type FilmStart = new | picture | empty_and_closed | empty_and_open | header_and_open
+
+test "a film that's being written holds no search up" {
+  with_notes(() => {
+    sim.set_max_delay(0ms)
+    start = each(FilmStart.all)
+    if start is :picture { write_file("notes/film.mp4", "\u{0}old") }
+    if start is :empty_and_closed { write_file("notes/film.mp4", "") }
+    process = start_watcher()
+    file = io.open_to_write("notes/film.mp4")
+    if start is :header_and_open { file.add("FILM 1\n") }
+    if start is not :new { wait(5s) }
+    if each(false, true) { stop(process) }
+
+    // Only the zeros alone that follow closed or written text can't be told from a note's save.
+    if start is :new | :picture | :empty_and_open { file.resize(each(0, 100)) }
+    if file.size() < 100 { file.add("\u{0}\u{0}\u{0} ftyp") }
+    wait(1.1s)
+    for _ in 0..2 {
+      file.add("\u{0}frame")
+      expect time_of(() => expect paths_with("eggs") == "shopping.txt") < 100ms
+    }
+
+    file.close()
+  })
+}

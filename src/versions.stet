@@ -180,6 +180,11 @@ fn read_file(folder: io.Folder, name: Str, known: Known) -> Version {
 
   claim if succeeds and not result.fingerprint.is_text { result.text == "" }
 
+  // A note isn't said to be something else while it may be half saved.
+  claim if succeeds and not result.fingerprint.is_text and names.should_be_text(name) {
+    not result.is_open and not result.is_fresh
+  }
+
   // Nothing is made of a new file, not even that it isn't text, until Linux says that it's closed.
   claim if succeeds and known is :new {
     io.Folder.is_open_for_writing(_, name) returned some(false)
