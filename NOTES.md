@@ -18,6 +18,7 @@
 12. A search whose terms, wanted or not, are in no note's name answers exactly as if only texts were searched.
 13. Without `-n` or `--not`, names never lose a note or a line that the texts alone would give.
 14. With a watcher, what I saved and closed is found at once under each of its names, whatever links were made or removed among my notes.
+15. A note that's being saved is found whole or named as skipped, apart from the limits that README.md gives.
 
 ## Other rules
 - Every regular text file is a note, apart from the hidden, swap and backup names that README.md lists. So a real note called `plan.bak` is never found, and an editor that isn't on the list can have its backups shown.
@@ -25,9 +26,10 @@
 - Any note can be found by its name, so an empty tax.png can, since an empty file is text.
 - Only a name's last ending is dropped, so plan.txt.md has the word "txt". An ending with a digit or an accent isn't one, so talk.mp3 has "mp3". A note with hard links is judged under each name separately.
 - A log stays searchable while it's open and growing. That is, a note that's open for writing is searched if it's exactly as it was indexed, or if the watcher has seen it do nothing but grow since it was last whole or was created. Any other is skipped and named until it's closed. That includes a log that was already open when it was first seen, one that grew while no watcher ran, one that has hard links, an old one that began to grow just as a new file vanished, and one that was moved, or closed by another program, in its first second or just as it grew.
+- An empty file is text, so a film that's written over one is waited for, and named, for as long as its first 8 KB are only zeros. Zeros at the end of an open note never count as growth.
 - A search waits up to 3 seconds in all for saves that are under way, and then skips those notes.
 - Rule 2 has two gaps, as Linux tells no more. On another user's file or a network disk, it doesn't say whether a note is open, so one counts as saved after a quiet second. And it doesn't say where a note was written. So if text is added to an open note and then overwritten, with no close in between and before the watcher has read it (usually 0.2 s, or just over a second for a new file), that counts as growth, which is the accepted price of searching logs. So does overwriting a file just after linking it into the folder and removing its other name, or after a save that was closed under a link which had been removed, or whose folder was just made.
-- Rule 9 has one gap, which is accepted: with no watcher, on a disk that keeps no birth times, a half-written new file isn't waited for if it has a zero character near its start, or has got the inode of an indexed note and so far has exactly that note's contents.
+- Rule 9 has one gap, which is accepted: with no watcher, on a disk that keeps no birth times, a half-written new file isn't waited for if it has a zero character near its start and isn't known as text, or has got the inode of an indexed note and so far has exactly that note's contents.
 - A minute is soon enough for changes that cause no event: those made from another machine, through a mapping that stays open, or through a hard link that has since been made outside the folder or under a name that's left out. So it is for another user's file that's written under no name or a removed one, and for a mapping through a short-lived link called 4913, which passes for Vim's test file. Once a minute the watcher compares every note's size and times, and reads again any that was open when it was indexed. It then finds the change, or the note is named as skipped until it's closed.
 - Notes that are known to have hard links, notes that were open when they were indexed, and folders that there's no inotify watch left for, are checked at every search.
 - If a note is moved, removed or replaced during a search, the search starts again. After three tries it names the notes that vanished, and the places where files were moving, as skipped. With no watcher, that's any folder that gained or lost a file, even a hidden one, as it was listed.

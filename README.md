@@ -29,7 +29,8 @@ Build it with `stet release -o out/notesearch`, and put out/ on your PATH.
 - **A search exits** with 0 if it found something, 1 if it didn't, and 2 after an error or if it had to skip a note, which it names.
 - **A .txt or .md file that isn't text** is skipped and named by every search, until it's mended, removed or renamed. Those endings may be in either case. An empty file is text.
 - **A new file that's still open is a save under way** for its first second, as when Vim or git writes a note. A search waits for it, as part of the 3 seconds that it allows for saves, and answers from the whole note once it's closed. If it's still open after that second, it's a log, and is searched as far as it has been written. So a search can still miss a note in silence during a save that takes longer than a second, or in the instant when the old file has gone and no new one has its name.
-- **The watcher is optional.** Without one, a search checks the saved index against the folder and gives the same results, more slowly, except that it skips an open note that has grown. The index is in `$XDG_CACHE_HOME/notesearch` or `~/.cache/notesearch`, and can be deleted while no watcher runs.
+- **A save that sets the file's size first** is waited for like any other, and the note is named as skipped if the save outlasts the wait. That goes for a .txt or .md file, and for any other that the index knew as text before the save. The rest look like pictures while they have zeros in them, so after a new file's first second they're left out in silence until they're filled. Those are the notes that haven't been indexed yet (all of them, if there's no index), and one that was given another ending and saved before the index saw the move. A note that was empty, or has only been indexed while it was open, has to be filled from its start.
+- **The watcher is optional.** Without one, a search checks the saved index against the folder and gives the same results, more slowly, except that it skips an open note that has grown, and knows less of which files were text. The index is in `$XDG_CACHE_HOME/notesearch` or `~/.cache/notesearch`, and can be deleted while no watcher runs.
 - **Left out** are symbolic links, other files that aren't text, and files and folders named `.*`, `*~` or `#*#`, or ending in .swa to .swp, .swx, .swpx, .swap, .kate-swp, .crswap, .bak, .bck, .bkp, .backup, .orig, .save, .autosave, .hup, .tmp, .vsctmp, `DEADJOE` or JetBrains' `___jb_tmp___`, `___jb_old___` and `___jb_bak___`. Those endings may be in either case, or have a number after them, as in plan.save.2 or plan.md.bak1. Logseq's old copies are left out too: a file or folder called `bak` or `version-files` directly inside one called `logseq`, all in lower case. Only the path below the searched folder counts.
 
 On 20,000 notes (37 MB), the first index takes a second and the watcher keeps about 95 MB. A search takes about 5 ms for a rare word, and 30 ms for the ten best notes with a common one. If every name has 80 words, that becomes 220 MB, 30 ms and 80 ms. `'s* t*' -n 10` takes about 0.1 s. Each note is read whole, and indexing it briefly takes about 15 times its size in memory, or about 40 if it keeps changing.
@@ -53,6 +54,7 @@ A *waiting* note is one that's known to be new or changed, and hasn't been index
 |-|-|-|
 | A fresh save is found | The watcher reads Linux's reports of changes before it answers, and records each one about a note. When a note is checked, a new size or time makes it wait, and so does having been open when it was indexed. A search reads every waiting note. Without `-n`, a note that it reads and finds to match is a result. A closed note is accepted whole, unless it changed an instant ago | That every change is noticed and its note checked, even while notes are being moved or links are made and removed, and that a growing log is found |
 | Versions aren't mixed | A result's terms and lines are all judged on one read of the note. If Linux says that the note is open for writing, a search takes only a version that's on record as whole. The watcher accepts text added to such a version only if it has had no report that the note was closed or replaced. In the index, a phrase never runs into another version | That the versions on record really were whole, even after a folder is moved or a hard link is made. Noticing a write or a replacement during the read |
+| A note that's being saved isn't taken for a picture | A .txt or .md file, or one that's said to have been text, is never found not to be text while Linux says that it's open for writing, or an instant after it changed | Which files the index knew as text. That a search waits for the save, and doesn't wait for a picture or a film |
 | A new file isn't searched half written | A file that the watcher says is new isn't read until Linux says that it's closed | Which files are new and for how long, with or without a watcher. That a search waits for them, and then treats them as logs |
 | No swap or backup files | A path is left out exactly if the file or one of its folders has a name or a place in the "Left out" list above. No name ending in .txt or .md is on that list, unless it's hidden. Each result's path is also checked as the program runs | That the list has the names that editors use |
 | Settled results equal a new index's | After any edits, moves and removals, the index has exactly the words of each note as it was last indexed. Two indexes that are up to date with the same notes give the same matches, with the same count of each term. This assumes that different texts have different SHA-256 hashes | That the index catches up with what's on the disk, even after a restart, a kill, a power cut or a disk fault |

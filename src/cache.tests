@@ -66,6 +66,6 @@ const index_with_backups: [u8] = embed "golden/index-with-backups"
 
 test "an index from before some backups were left out still opens, without them" {
   saved = decode(index_with_backups) else panic("it isn't damaged")
-  expect saved.index.size() == 1
+  expect saved.index.size() == 1 and saved.index.past("a") is :text
   expect saved.index.current_fingerprint("a") == versions.fingerprint_of("oat milk\n")
 }

@@ -26,6 +26,12 @@ fn characters_of(contents: [u8]) -> Text {
   text
 }
 
+pub fn is_text_then_zeros(contents: [u8]) -> Bool {
+  characters = characters_of(contents)
+  written = characters.trim_end_chars("\u{0}")
+  not written.has(0) and not written.contains("\u{fffd}")
+}
+
 // In a note with no LF at all, as on an old Mac, each CR ends a line.
 pub fn decode(contents: [u8]) -> Text {
   text = characters_of(contents)

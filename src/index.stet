@@ -8,7 +8,7 @@ import ./queries { Query, Tally }
 import ./ranking { Candidate, Ranking }
 import ./search { Shortlist, Unindexed }
 import ./split_names { SplitNames }
-import ./versions { Fingerprint, Identity, Stamp, Version }
+import ./versions { Fingerprint, Identity, Past, Stamp, Version }
 import ./words { Word }
 
 data Indexed { version: VersionId, fingerprint: Fingerprint, word_count: Size }
@@ -23,6 +23,20 @@ data Note {
   // It was open for writing when it was indexed. A write through a mapping may have changed it
   // since and left its stamp alone, so it waits again whenever it's listed.
   was_open: Bool = false,
+
+  // What it was before this file or this writer, where `indexed` doesn't show that.
+  inherited: Past? = none,
+}
+
+fn Note.past(self) -> Past {
+  if @inherited is some(past) { return past }
+  fingerprint = @indexed?.fingerprint else return :not_known_as_text
+  if not fingerprint.is_text { return :not_known_as_text }
+  match (fingerprint.size > 0, @was_open) {
+    (true, false) => :text
+    (true, true) | (false, false) => :perhaps_text
+    (false, true) => :not_known_as_text
+  }
 }
 
 pub type Index { notes: Map<NotePath, Note> = Map(), postings: Postings = Postings.new() }
@@ -83,7 +97,7 @@ pub fn Index.new() -> Index {
 }
 
 // What's known of a file that has this stamp now.
-fn note_for(stamp: Stamp, earlier: Note?) -> Note {
+fn note_for(stamp: Stamp, earlier: Note?, past: Past?) -> Note {
   // The index only answers for a file that has the stamp it had before.
   claim result.stamp == stamp
   claim result.is_current
@@ -93,9 +107,34 @@ fn note_for(stamp: Stamp, earlier: Note?) -> Note {
       and before.stamp == stamp)
   claim result.indexed == earlier?.indexed
 
-  note = earlier else return Note { stamp }
+  note = earlier else return Note { stamp, inherited: past }
   is_current = note.is_current and not note.was_open and note.stamp == stamp
-  Note { ..note, stamp, is_current }
+  if is_current { return note }
+  Note { ..note, stamp, is_current, inherited: past else note.inherited }
+}
+
+// Returns the past of each path that has another file now. A save may have put that there, or it
+// may have been moved there. Or it may be a picture that has only got a removed note's inode.
+fn Index.pasts_of_newcomers(self, found: Map<NotePath, Stamp>) -> Map<NotePath, Past> {
+  newcomers = found.filter((path, stamp) => @stamp(path)?.identity != stamp.identity)
+  old_paths = Map.of(
+    @paths_of(Set.of(newcomers.map((_, stamp) => stamp.identity))),
+    path => (@stamp(path)?.identity, copy path),
+  )
+
+  var pasts = Map<NotePath, Past>()
+  for path, stamp in newcomers {
+    var past = @past(path)
+    if old_paths.get(stamp.identity) is some(from)
+        and (@stamp(from)?.modified == stamp.modified or names.have_same_extension(from, path))
+        and Int(@past(from)) > Int(past) {
+      past = @past(from)
+    }
+
+    pasts[path] = past
+  }
+
+  pasts
 }
 
 // Replaces the notes at or below `tops` with those that a listing found there. A file is recognized
@@ -161,10 +200,14 @@ pub fn Index.reconcile(edit self, tops: Set<Text>, found: Map<NotePath, Stamp>) 
   is_same = not has_gone and found.all((path, stamp) => @notes.get(path)?.stamp == stamp)
   if is_same and found.all((path, _) => @notes.get(path)?.was_open == false) { return false }
 
+  pasts = @pasts_of_newcomers(found)
   @notes.retain((path, _) => not names.is_within(path, tops))
-  for path, stamp in found { @notes[path] = note_for(stamp, earlier.get(stamp.identity)) }
+  for path, stamp in found {
+    @notes[path] = note_for(stamp, earlier.get(stamp.identity), pasts.get(path))
+  }
+
   prove every path, stamp in found {
-    @notes.get(path) == note_for(stamp, earlier.get(stamp.identity))
+    @notes.get(path) == note_for(stamp, earlier.get(stamp.identity), pasts.get(path))
   }
 
   prove every path, note in @notes { found.has(path) or (old @notes).get(path) == note }
@@ -197,6 +240,8 @@ pub fn Index.current_fingerprint(self, path: NotePath) -> Fingerprint? {
 }
 
 pub fn Index.stamp(self, path: NotePath) -> Stamp? { @notes.get(path)?.stamp }
+
+pub fn Index.past(self, path: NotePath) -> Past { @notes.get(path)?.past() else :not_known_as_text }
 
 pub fn Index.was_open(self, path: NotePath) -> Bool { @notes.get(path)?.was_open == true }
 
@@ -231,7 +276,14 @@ pub fn Index.put(edit self, path: NotePath, version: Version) {
     indexed = Indexed { version: id, fingerprint: version.fingerprint, word_count: text.size }
   }
 
-  @notes[path] = Note { stamp: version.stamp, indexed, is_current: true, was_open: version.is_open }
+  inherited: Past? = if version.is_open and @past(path) is :text { Past.text } else { none }
+  @notes[path] = Note {
+    stamp: version.stamp,
+    indexed,
+    is_current: true,
+    was_open: version.is_open,
+    inherited,
+  }
 }
 
 pub fn Index.size(self) -> Size { @notes.size }
@@ -358,6 +410,7 @@ pub fn Index.shortlist(
       path,
       identity: note.stamp.identity,
       indexed: note.indexed?.fingerprint,
+      past: note.past(),
     })
   }
 

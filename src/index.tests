@@ -88,3 +88,19 @@ test "a note isn't proposed while it has an unwanted term" {
   index.put("work/a", file(1, 1, "soy milk"))
   expect index.matches("milk|tea", ["ink", "o*"]) == ["b", "work/a"]
 }
+
+test "a file is known as text by its path or after a move, but not for a removed note's inode" {
+  var index = two_notes()
+  (path, version, past): (NotePath, Version, Past) = each(
+    ("b", file(3, 1, "a new file"), Past.text),
+    ("c", file(2, 1, "moved and saved"), Past.text),
+    ("c.org", file(2, 0, "green tea"), Past.text),
+    ("film.mp4", file(2, 1, "frames"), Past.not_known_as_text),
+    ("c", file(3, 1, "a new note"), Past.not_known_as_text),
+  )
+
+  for _ in 0..2 {
+    index.see(["b", path], [(path, version)])
+    expect index.past(path) == past
+  }
+}

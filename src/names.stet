@@ -192,6 +192,10 @@ pub fn folder_of(path: Str) -> Str {
   if path.cut_last('/') is (folder, some(_)) { folder } else { "" }
 }
 
+pub fn have_same_extension(first: Str, second: Str) -> Bool {
+  without_folders(first).cut_last('.').1 == without_folders(second).cut_last('.').1
+}
+
 pub fn join(folder: Str, name: Str) -> Text {
   if folder.is_empty() { name } else { "{folder}/{name}" }
 }

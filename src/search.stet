@@ -7,7 +7,7 @@ import ./listings { Skipped }
 import ./names { NotePath }
 import ./queries { Line, Query }
 import ./ranking { Ranking }
-import ./versions { Fingerprint, Identity, Known, Refusal, Version }
+import ./versions { Fingerprint, Identity, Known, Past, Refusal, Version }
 import ./words
 
 const patience = 3s  // How long a search waits, in all, for saves that are under way.
@@ -20,6 +20,7 @@ pub data Unindexed {
   path: NotePath,
   identity: Identity,
   indexed: Fingerprint?,
+  past: Past = :not_known_as_text,
   latest: Fingerprint? = none,
   time_left_as_new: Duration? = none,  // Of its first second, if the watcher hasn't seen it closed.
 }
@@ -62,10 +63,16 @@ fn Attempt.wait_for_new_files(edit self, top: io.Folder, notes: [Unindexed]) -> 
   false
 }
 
-fn Attempt.read_patiently(edit self, top: io.Folder, path: NotePath, known: Known) -> Version {
+fn Attempt.read_patiently(
+  edit self,
+  top: io.Folder,
+  path: NotePath,
+  known: Known,
+  past: Past,
+) -> Version {
   loop {
     started = Clock.monotonic()
-    return versions.read(top, path, known) catch why {
+    return versions.read(top, path, known, past) catch why {
       if why is not :changing or @waited >= patience { fail why }
       if tasks.sleep(retry_delay) is not :woke { fail why }
       @waited += Clock.monotonic() - started
@@ -75,7 +82,7 @@ fn Attempt.read_patiently(edit self, top: io.Folder, path: NotePath, known: Know
 }
 
 // Returns none if the note has to be skipped.
-fn Attempt.read(edit self, top: io.Folder, path: NotePath, known: Known) -> Version? {
+fn Attempt.read(edit self, top: io.Folder, path: NotePath, known: Known, past: Past) -> Version? {
   claim if result is none {
     @skipped.size == (old @skipped).size + 1
       and (old @skipped).is_prefix_of(@skipped)
@@ -88,7 +95,7 @@ fn Attempt.read(edit self, top: io.Folder, path: NotePath, known: Known) -> Vers
   claim if result is some(version) and names.should_be_text(path) { version.fingerprint.is_text }
 
   {
-    version = @read_patiently(top, path, known)
+    version = @read_patiently(top, path, known, past)
     if not version.fingerprint.is_text and names.should_be_text(path) { fail Refusal.not_text }
     version
   } catch why {
@@ -99,7 +106,7 @@ fn Attempt.read(edit self, top: io.Folder, path: NotePath, known: Known) -> Vers
 }
 
 spec fn is_ruled_out(query: Query, path: NotePath) -> Bool {
-  any Attempt.read(_, _, read_path, _) returned version {
+  any Attempt.read(_, _, read_path, _, _) returned version {
     read_path == path
       and not (version is some(whole)
         and whole.fingerprint.is_text
@@ -120,12 +127,12 @@ fn Attempt.find_results(
 ) -> Results {
   // Lines are only ever taken from the one version that was just read.
   claim before Query.matching_lines(_, _, text) {
-    last Attempt.read(_, _, _, _) returned some(latest) and latest.text == text
+    last Attempt.read(_, _, _, _, _) returned some(latest) and latest.text == text
   }
 
   // Every waiting note is read, and a note that couldn't be read is named.
   claim every note in shortlist.unindexed { Attempt.read(path: note.path) called }
-  claim every Attempt.read(_, _, path, _) returned version {
+  claim every Attempt.read(_, _, path, _, _) returned version {
     version is not none or any named in result.skipped { named.path == path }
   }
 
@@ -133,7 +140,7 @@ fn Attempt.find_results(
 
   // Only a note that was read, is text and matches is a hit, whatever its name.
   claim every hit in result.hits {
-    any Attempt.read(_, _, path, _) returned some(version) {
+    any Attempt.read(_, _, path, _, _) returned some(version) {
       path == hit.path
         and version.fingerprint.is_text
         and query.matching_lines(names.words_of(path), version.text) == hit.lines
@@ -154,7 +161,7 @@ fn Attempt.find_results(
 
   var ranked = copy shortlist.ranking
   for note in shortlist.unindexed {
-    version = @read(top, note.path, note.known()) else continue
+    version = @read(top, note.path, note.known(), note.past) else continue
     if version.stamp.identity != note.identity { @has_lost_note = true }
     name = names.words_of(note.path)
     tally = query.tally(name, version.text)
@@ -171,7 +178,7 @@ fn Attempt.find_results(
     }
 
     if hits.size == limit { break }
-    version = @read(top, candidate.path, :latest(candidate.fingerprint)) else continue
+    version = @read(top, candidate.path, :latest(candidate.fingerprint), :text) else continue
     if version.fingerprint != candidate.fingerprint { @has_lost_note = true }
     if not version.fingerprint.is_text { continue }
     lines = query.matching_lines(names.words_of(candidate.path), version.text) else continue
@@ -191,7 +198,7 @@ pub fn run(
   make_shortlist: fn() -> Shortlist,
 ) -> Results {
   // A search gets no events, so it never takes growth on trust.
-  claim before versions.read(_, _, known) { known is not :baseline(_) } except [make_shortlist]
+  claim before versions.read(_, _, known, _) { known is not :baseline(_) } except [make_shortlist]
   claim if succeeds {
     last Attempt.find_results(_, _, _, shortlist, _) returned results
       and result == results

@@ -205,12 +205,12 @@ pub fn Tracker.refresh(edit self) {
 // Reads a note, even an open one if it has only been added to since its baseline.
 fn Tracker.read(edit self, top: io.Folder, path: NotePath) -> Version {
   // Growth only counts if the baseline has outlasted every event up to the end of the read.
-  claim before versions.read(_, _, known) {
+  claim before versions.read(_, _, known, _) {
     if known is :baseline(earlier) { (old @changes).baseline(path) == earlier }
   }
 
   claim if succeeds {
-    after versions.read(_, _, known) returned version {
+    after versions.read(_, _, known, _) returned version {
       if known is :baseline(earlier) and earlier != version.fingerprint {
         Changes.catch_up(_) returned _
       }
@@ -224,7 +224,7 @@ fn Tracker.read(edit self, top: io.Folder, path: NotePath) -> Version {
   }
 
   baseline = @changes.baseline(path)
-  version = versions.read(top, path, @known(path))
+  version = versions.read(top, path, @known(path), @index.past(path))
   @set_baseline(path, version.fingerprint.as_baseline(version.stamp))
   if not version.is_open { @changes.forget_unheard_writer(path) }
 

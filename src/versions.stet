@@ -39,6 +39,10 @@ pub data Version {
 // - `new`: the file is in its `first_second`, so none of it is whole until it's closed.
 pub type Known = nothing | new | earlier(Fingerprint) | latest(Fingerprint) | baseline(Fingerprint)
 
+// What the index knew of a file, which says whether zeros in it may be room that a save set aside.
+// - `perhaps_text`: it was empty, or was text so far and still open, as a picture may be at first.
+pub type Past = not_known_as_text | perhaps_text | text
+
 // - `changing`: it may be in the middle of a save, so try again shortly.
 // - `held_open`: a program has it open, and may have paused halfway through overwriting it.
 // - `not_text`: only a search refuses a file for this, and only if its name says that it's text.
@@ -83,6 +87,11 @@ pub fn Fingerprint.as_baseline(self, stamp: Stamp) -> Fingerprint? {
 
 fn Fingerprint.is_start_of(self, contents: [u8]) -> Bool {
   @size <= contents.size and fingerprint_of(contents[..@size]) == self
+}
+
+// Zeros at the end aren't growth, but room that a save has set aside.
+fn Fingerprint.has_grown_to(self, contents: [u8]) -> Bool {
+  @is_start_of(contents) and not contents[@size..].ends_with([0, 0])
 }
 
 // Two writes within one tick of the disk's clock leave the same stamp. A time in whole seconds
@@ -137,9 +146,16 @@ fn whole_part(contents: [u8], known: Known, writer: Writer, age: Age) -> [u8] {
   match known {
     :earlier(version) if version == fingerprint_of(contents) => contents
     :latest(version) if version.is_start_of(contents) => contents[..version.size]
-    :baseline(version) if version.is_start_of(contents) => contents
+    :baseline(version) if version.has_grown_to(contents) => contents
     else => fail why
   }
+}
+
+// Returns whether a file that starts like this, with a zero character, may yet become a note.
+fn may_be_unfinished_note(name: Str, start: [u8], past: Past) -> Bool {
+  past is :text
+    or names.should_be_text(name)
+    or (past is :perhaps_text and encodings.is_text_then_zeros(start))
 }
 
 fn age_of(stamp: Stamp, now: Moment) -> Age {
@@ -159,7 +175,13 @@ fn is_new(file: io.File, known: Known) -> Bool {
   }
 }
 
-fn read_file(folder: io.Folder, name: Str, known: Known) -> Version {
+// Linux was asked about the name, so this also checks that the name still leads to the file.
+fn check_unchanged(folder: io.Folder, name: Str, stamp: Stamp) {
+  afterward = file_details.metadata_in(folder, name) else fail Refusal.gone
+  if stamp_of(afterward) != stamp { fail Refusal.changing }
+}
+
+fn read_file(folder: io.Folder, name: Str, known: Known, past: Past) -> Version {
   // A file that's open for writing gives only a version that was known, unless it has a baseline.
   claim if succeeds and result.fingerprint.is_text { io.Folder.is_open_for_writing(_, name) called }
   claim if succeeds
@@ -181,7 +203,9 @@ fn read_file(folder: io.Folder, name: Str, known: Known) -> Version {
   claim if succeeds and not result.fingerprint.is_text { result.text == "" }
 
   // A note isn't said to be something else while it may be half saved.
-  claim if succeeds and not result.fingerprint.is_text and names.should_be_text(name) {
+  claim if succeeds
+      and not result.fingerprint.is_text
+      and (names.should_be_text(name) or past is :text) {
     not result.is_open and not result.is_fresh
   }
 
@@ -207,15 +231,17 @@ fn read_file(folder: io.Folder, name: Str, known: Known) -> Version {
   (is_fresh, is_open) = (age is :this_tick, writer is :present)
   start = file.read_exact(0, min(stamp.size, text_test_bytes)) else fail Refusal.changing
   if encodings.has_zero_character(start) {
+    if may_be_unfinished_note(name, start, past) {
+      check_unchanged(folder, name, stamp)
+      if doubt(writer, age) is some(why) { fail why }
+    }
+
     fingerprint = Fingerprint { ..fingerprint_of([]), is_text: false }
     return Version { stamp, fingerprint, text: "", is_fresh, is_open }
   }
 
   rest = file.read_exact(start.size, stamp.size - start.size) else fail Refusal.changing
-
-  // Linux was asked about the name, so this also checks that the name still leads to the file.
-  afterward = file_details.metadata_in(folder, name) else fail Refusal.gone
-  if stamp_of(afterward) != stamp { fail Refusal.changing }
+  check_unchanged(folder, name, stamp)
 
   contents = start + rest
   whole = whole_part(contents, known, writer, age)
@@ -228,11 +254,16 @@ pub fn is_gone(failure: io.Error) -> Bool {
   failure.reason is :missing | :not_folder | :is_folder | :link | :not_file
 }
 
-pub fn read(top: io.Folder, path: NotePath, known: Known) -> Version {
+pub fn read(
+  top: io.Folder,
+  path: NotePath,
+  known: Known,
+  past: Past = :not_known_as_text,
+) -> Version {
   // The note's own folder stays open, so that moving it can't change what the name leads to.
   match path.cut_last('/') {
-    (parent, some(name)) => read_file(top.subfolder(parent), name, known)
-    (name, none) => read_file(top, name, known)
+    (parent, some(name)) => read_file(top.subfolder(parent), name, known, past)
+    (name, none) => read_file(top, name, known, past)
   } catch io.Error(e) {
     if is_gone(e) { fail Refusal.gone }
     fail Refusal.unreadable(e.reason)

@@ -1,5 +1,5 @@
 #!/usr/bin/env python3
-"""Searches with the built program, $PROGRAM, in the middle of saves that make a new file."""
+"""Searches with the built program, $PROGRAM, in the middle of saves."""
 import itertools
 import os
 import subprocess
@@ -60,6 +60,21 @@ def check_save(notes, is_watched, how, old, start):
     return result is not None
 
 
+def check_film(notes):
+    """A film that gets a removed note's inode, as it usually does, holds no search up."""
+    notes.mkdir()
+    for name in ("plan.org", "v.md"):
+        (notes / name).write_bytes(SECOND)
+    watcher = start_watcher(notes)
+    watcher.terminate()
+    watcher.wait()
+    (notes / "plan.org").unlink()
+    with open(notes / "film.mp4", "wb", buffering=0) as film:
+        film.truncate(1 << 20)
+        result = run("search", notes, "zebra")
+    assert (result.stdout, result.returncode) == ("v.md\n  1: second half zebra\n", 0), result
+
+
 def main():
     # The old note, and how much of the new one has been written. Zeros are room that's set aside.
     saves = [(FIRST + SECOND, FIRST), (FIRST, FIRST), (b"", b""), (FIRST + SECOND, bytes(20))]
@@ -68,6 +83,7 @@ def main():
     folders = (Path(f"notes{number}") for number in itertools.count())
     for is_watched, how, (old, start) in itertools.product(watching, ("vim", "git"), saves):
         assert any(check_save(next(folders), is_watched, how, old, start) for _ in range(5)), "too slow"
+    check_film(next(folders))
 
 
 os.environ["XDG_CACHE_HOME"] = os.path.abspath("cache")
