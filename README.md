@@ -33,7 +33,7 @@ Build it with `stet release -o out/notesearch`, and put out/ on your PATH.
 - **The watcher is optional.** Without one, a search checks the saved index against the folder and gives the same results, more slowly, except that it skips an open note that has grown, and knows less of which files were text. The index is in `$XDG_CACHE_HOME/notesearch` or `~/.cache/notesearch`, and can be deleted while no watcher runs.
 - **Left out** are symbolic links, other files that aren't text, and files and folders named `.*`, `*~` or `#*#`, or ending in .swa to .swp, .swx, .swpx, .swap, .kate-swp, .crswap, .bak, .bck, .bkp, .backup, .orig, .save, .autosave, .hup, .tmp, .vsctmp, `DEADJOE` or JetBrains' `___jb_tmp___`, `___jb_old___` and `___jb_bak___`. Those endings may be in either case, or have a number after them, as in plan.save.2 or plan.md.bak1. Logseq's old copies are left out too: a file or folder called `bak` or `version-files` directly inside one called `logseq`, all in lower case. Only the path below the searched folder counts.
 
-On 20,000 notes (37 MB), the first index takes a second and the watcher keeps about 95 MB. A search takes about 5 ms for a rare word, and 30 ms for the ten best notes with a common one. If every name has 80 words, that becomes 220 MB, 30 ms and 80 ms. `'s* t*' -n 10` takes about 0.1 s. Each note is read whole, and indexing it briefly takes about 15 times its size in memory, or about 40 if it keeps changing.
+On 20,000 notes (37 MB), the first index takes a second and the watcher keeps about 95 MB. A search takes about 5 ms for a rare word, and 30 ms for the ten best notes with a common one. If every name has 80 words, that becomes 220 MB, 30 ms and 80 ms. Straight after a folder is made, or a file is made and removed, a search takes about 45 ms more. `'s* t*' -n 10` takes about 0.1 s. Each note is read whole, and indexing it briefly takes about 15 times its size in memory, or about 40 if it keeps changing.
 
 ## How it stays current
 Before it answers, the watcher puts a marker in its inotify queue and reads up to it, so it knows of every earlier save (src/changes.stet). It lists the paths that changed, and recognizes moved files by their inodes (src/index.stet). A restart does the same for the whole folder. Linux reports a write only under the name that it was made through, so a hard link's other names are looked up by inode. If a link may have come and gone unseen, every note's size and times are compared (src/arrivals.stet). Each search also checks the notes that were open when they were indexed, since Linux reports nothing of a file that was opened with no name. The index only proposes notes: each result is matched again, and gets its lines, from one read of the file (src/search.stet), which is refused if a save may be under way (src/versions.stet).
@@ -48,7 +48,7 @@ The proofs cover separate steps of indexing and searching, and not a whole searc
 - What Linux reports about files.
 - Passing one step's answer to the next, which includes asking the watcher, saving the index and printing the results.
 
-A *waiting* note is one that's known to be new or changed, and hasn't been indexed since. NOTES.md lists the accepted exceptions to the rules, and REVIEWS.md the bugs that a review found.
+A *waiting* note is one that's known to be new or changed, and hasn't been indexed since. NOTES.md lists the accepted exceptions to the rules, and REVIEWS.md what the reviews found, some of which has been fixed since.
 
 | Rule | Proved | Only tested |
 |-|-|-|

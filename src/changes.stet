@@ -41,6 +41,7 @@ pub type Changes {
 
   // Until these folders are listed again, events below them may be missing or have the wrong path.
   untracked: Set<Text> = Set(),
+
   pub arrivals: Arrivals = Arrivals.new(),
 }
 
@@ -188,7 +189,7 @@ fn Changes.record_event_in(edit self, folder: Str, event: unix.Change) {
   @arrivals.record(path, event)
   if event.kind is :moved_away { @record_move(path) } else { @touch(path) }
   if event.kind is :written {
-    // This is another writer, so the unheard one may have closed the note.
+    // A write that's heard is another program's, so an unheard one may have closed the note.
     if @writers.get(path) is some(:unheard) { @set_baseline(path, none) }
     @writers[path] = :heard
   }

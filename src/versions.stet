@@ -206,7 +206,9 @@ fn read_file(folder: io.Folder, name: Str, known: Known, past: Past) -> Version 
   claim if succeeds
       and not result.fingerprint.is_text
       and (names.should_be_text(name) or past is :text) {
-    not result.is_open and not result.is_fresh
+    last io.Folder.is_open_for_writing(_, name) returned answer
+      and answer != true
+      and not result.is_fresh
   }
 
   // Nothing is made of a new file, not even that it isn't text, until Linux says that it's closed.
