@@ -9,7 +9,7 @@ import ./names { NotePath }
 import ./queries { Query }
 import ./search { Shortlist }
 import ./split_names { SplitNames }
-import ./versions { Fingerprint, Known, Refusal, Stamp, Version }
+import ./versions { Fingerprint, Identity, Known, Refusal, Stamp, Version }
 
 const max_rescans = 3
 const max_reads = 3  // Of a growing note, before a search is left to find that it keeps changing.
@@ -68,15 +68,13 @@ fn Tracker.rescan(edit self, top: io.Folder, tops: Set<Text>) {
     (edit watches) => for path in tops {
       if names.is_below(path, tops) { continue }
       listing.add_tree(top, path, folder => {
-        {
-          if watches.watch(folder) { has_new_watch = true }
-        } catch e {
-          unwatched.push((copy folder, e))
-        }
+        is_new = watches.watch(folder) catch e { return unwatched.push((copy folder, e)) }
+        if is_new { has_new_watch = true }
       })
     },
   )
 
+  if has_new_watch { @may_have_missed_link = true }
   if @index.reconcile(tops, listing.notes) { @is_unsaved = true }
 
   for path, _ in listing.notes { @split_names.add(path) }
@@ -84,27 +82,9 @@ fn Tracker.rescan(edit self, top: io.Folder, tops: Set<Text>) {
     @split_names.retain(path => @index.stamp(path) is not none)
   }
 
-  // Only a new link's own folder is told of it, so its other names come from the index.
-  @unreported = Set.of(listing.hard_linked.map((path, _) => copy path))
-  for path in @index.paths_of(Set.of(listing.hard_linked.values())) {
-    if not @unreported.add(path) { continue }
-    @index.distrust(path)
-    @changes.set_baseline(path, none)
-  }
-
-  for skipped in listing.skipped { _ = @unreported.add(skipped.path) }
-
-  var stamps = Map<Text, Stamp>()
-  for (folder, failure) in unwatched {
-    _ = @unreported.add(folder)
-    if listing.folders.get(folder) is some(state) { stamps[folder] = state.stamp }
-    if listing.has_changed(top, folder) { @changes.record_move(folder) }
-    @warn_of_unwatched(failure)
-  }
-
-  if has_new_watch or stamps != @unwatched { @may_have_missed_link = true }
-  stamps.retain((_, stamp) => stamp.changed.moment() < started and not stamp.is_fresh(started))
-  @unwatched = stamps
+  @unreported = Set.of(listing.skipped.map(skipped => copy skipped.path))
+  @record_hard_links(listing.hard_linked)
+  @record_unwatched(top, listing, unwatched, started)
 
   for path, stamp in listing.notes {
     if names.is_within(path, @unreported) {
@@ -115,6 +95,38 @@ fn Tracker.rescan(edit self, top: io.Folder, tops: Set<Text>) {
   }
 
   @skipped = listing.skipped
+}
+
+// Only a new link's own folder is told of it, so its other names come from the index.
+fn Tracker.record_hard_links(edit self, listed: Map<Text, Identity>) {
+  for path in @index.paths_of(Set.of(listed.values())) {
+    if not listed.has(path) {
+      @index.distrust(path)
+      @changes.set_baseline(path, none)
+    }
+
+    _ = @unreported.add(path)
+  }
+}
+
+fn Tracker.record_unwatched(
+  edit self,
+  top: io.Folder,
+  listing: Listing,
+  failures: [(Text, io.Error)],
+  listed_at: Moment,
+) {
+  var stamps = Map<Text, Stamp>()
+  for (folder, failure) in failures {
+    _ = @unreported.add(folder)
+    if listing.folders.get(folder) is some(state) { stamps[folder] = state.stamp }
+    if listing.has_changed(top, folder) { @changes.record_move(folder) }
+    @warn_of_unwatched(failure)
+  }
+
+  if stamps != @unwatched { @may_have_missed_link = true }
+  stamps.retain((_, stamp) => stamp.changed.moment() < listed_at and not stamp.is_fresh(listed_at))
+  @unwatched = stamps
 }
 
 // A note that may be closed without an event can't have a baseline.
